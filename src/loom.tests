@@ -1,6 +1,7 @@
 // A slow model of a real card for the tests to compare with. It moves threads from corner to
 // corner, and calls none of the program's functions.
-import ./cards { Card, Turn, Yarn }
+import arrays
+import ./cards { Card, Slant, Threading, Turn, Wish, Yarn }
 
 pub data Woven { yarn: Yarn, is_rising: Bool, twist: Int }
 
@@ -39,4 +40,53 @@ pub fn turns_of(letters: Str) -> List<Turn> {
 pub fn card_of(text: Str) -> Card {
   [threading, a, b, c, d] = text.char_list() else panic("a card has five characters")
   Card { threading: if threading == 'S' { :s } else { :z }, holes: [a, b, c, d] }
+}
+
+// With so few yarns, generated cards often carry what's wished for, and often tie.
+pub table FewYarns | symbol: Char {
+  a                | 'a'
+  b                | 'b'
+  c                | 'c'
+}
+
+pub data SmallCard { threading: Threading, holes: [FewYarns; 4] }
+pub data SmallWish { yarn: FewYarns?, slant: Slant? }
+
+pub fn SmallCard.card(self) -> Card {
+  Card { threading: @threading, holes: arrays.map(@holes, yarn => yarn.symbol) }
+}
+
+pub fn SmallWish.wish(self) -> Wish { Wish { yarn: @yarn.map(yarn => yarn.symbol), slant: @slant } }
+
+// Each character is a yarn, or ? for any.
+pub fn wishes_of(text: Str) -> List<Wish> {
+  text.char_list().map(symbol => Wish { yarn: if symbol == '?' { none } else { symbol } })
+}
+
+// Counts a plan's wrong colors, reversals and rough slants, or returns none if it passes the limit.
+pub fn score_by_hand(card: Card, wishes: [Wish], turns: [Turn], limit: Int) -> (Int, Int, Int)? {
+  var wrong = 0, reversals = 0, rough = 0
+  for row, woven in weave_by_hand(card, turns) {
+    if woven.twist.abs() > limit { return none }
+    if wishes[row].yarn is some(yarn) and yarn != woven.yarn { wrong += 1 }
+    if row > 0 and turns[row] != turns[row - 1] { reversals += 1 }
+    if wishes[row].slant is some(slant) and (slant == :rising) != woven.is_rising { rough += 1 }
+  }
+
+  (wrong, reversals, rough)
+}
+
+pub fn best_of_every_plan(card: Card, wishes: [Wish], limit: Int) -> (Int, Int, Int)? {
+  var scores = List<(Int, Int, Int)>()
+  for bits in 0..(1 << wishes.size) {
+    turns = List.filled_by(wishes.size, row => if ((bits >> row) & 1) == 0 {
+      Turn.forward
+    } else {
+      Turn.backward
+    })
+
+    if score_by_hand(card, wishes, turns, limit) is some(score) { scores.push(score) }
+  }
+
+  scores.sorted().first()
 }

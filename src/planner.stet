@@ -1,0 +1,118 @@
+// Finds the best turns for one card. Cards don't affect each other, so each is planned by itself.
+//
+// All that the rest of a plan depends on is the row, the twist so far and the last turn. So the
+// planner works back from the last row, finds the best turn for each of those states, and then
+// follows its choices from the first row.
+import ./cards { Card, Turn, Wish, slant_of }
+
+// The most quarter turns of twist that a card may build up in either direction. No card could move
+// under a limit of 0.
+pub type Limit = Int where it >= 1, "has to be at least 1"
+
+// What a plan gives up. Costs are compared field by field, in this order.
+pub data Cost { wrong_colors: Int = 0, reversals: Int = 0, rough_slants: Int = 0 }
+
+Cost is Ordered
+
+pub fn Cost.plus(self, other: Cost) -> Cost {
+  Cost {
+    wrong_colors: @wrong_colors + other.wrong_colors,
+    reversals: @reversals + other.reversals,
+    rough_slants: @rough_slants + other.rough_slants,
+  }
+}
+
+// A value for each way that the card may have been turned in the row before.
+data ByLastTurn<T> { forward: T, backward: T }
+
+fn ByLastTurn.after(self, last: Turn) -> read T {
+  match last {
+    :forward => @forward
+    :backward => @backward
+  }
+}
+
+// What it costs to make one turn in this row. The first row ignores `last`.
+fn turn_cost(card: Card, wishes: [Wish], row: Int, twist: Int, last: Turn, turn: Turn) -> Cost {
+  wish = wishes[row]
+  is_wrong = wish.yarn is some(yarn) and yarn != card.shows(twist, turn)
+  is_rough = wish.slant is some(slant) and slant != slant_of(card.threading, turn)
+  Cost {
+    wrong_colors: if is_wrong { 1 } else { 0 },
+    reversals: if row > 0 and turn != last { 1 } else { 0 },
+    rough_slants: if is_rough { 1 } else { 0 },
+  }
+}
+
+// The most twist that a card can have after this many rows. A table for that point in the band has
+// an entry for each twist from minus this to plus this.
+fn reach(rows_woven: Int, limit: Limit) -> Int { min(rows_woven, limit) }
+
+data Choice { turn: Turn, cost: Cost }
+
+// Chooses the turn for one state. `ahead` has the least cost of the later rows for each twist.
+fn choose(
+  card: Card,
+  wishes: [Wish],
+  limit: Limit,
+  ahead: [ByLastTurn<Cost>],
+  row: Int,
+  twist: Int,
+  last: Turn,
+) -> Choice {
+  at = twist + reach(row + 1, limit)
+  if twist == limit {
+    return Choice {
+      turn: :backward,
+      cost: turn_cost(card, wishes, row, twist, last, :backward).plus(ahead[at - 1].backward),
+    }
+  }
+
+  forward = turn_cost(card, wishes, row, twist, last, :forward).plus(ahead[at + 1].forward)
+  if twist == -limit { return Choice { turn: :forward, cost: forward } }
+  backward = turn_cost(card, wishes, row, twist, last, :backward).plus(ahead[at - 1].backward)
+
+  // Where nothing else decides, the card unwinds.
+  if backward < forward or (backward == forward and twist > 0) {
+    Choice { turn: :backward, cost: backward }
+  } else {
+    Choice { turn: :forward, cost: forward }
+  }
+}
+
+// Returns the best turn for each row, twist and last turn.
+fn choose_all(card: Card, wishes: [Wish], limit: Limit) -> List<List<ByLastTurn<Turn>>> {
+  var choices = List.filled(wishes.size, List<ByLastTurn<Turn>>())
+  var ahead = List.filled(2 * reach(wishes.size, limit) + 1, ByLastTurn {
+    forward: Cost {},
+    backward: Cost {},
+  })
+
+  for row in reverse 0..wishes.size {
+    most = reach(row, limit)
+    var costs = List<ByLastTurn<Cost>>(), turns = List<ByLastTurn<Turn>>()
+    for at in 0..2 * most + 1 {
+      forward = choose(card, wishes, limit, ahead, row, at - most, :forward)
+      backward = choose(card, wishes, limit, ahead, row, at - most, :backward)
+      costs.push(ByLastTurn { forward: forward.cost, backward: backward.cost })
+      turns.push(ByLastTurn { forward: forward.turn, backward: backward.turn })
+    }
+
+    choices[row] = turns
+    ahead = costs
+  }
+
+  choices
+}
+
+pub fn best_turns(card: Card, wishes: [Wish], limit: Limit) -> List<Turn> {
+  choices = choose_all(card, wishes, limit)
+  var turns = List<Turn>(), twist = 0, last = Turn.forward
+  for row in 0..wishes.size {
+    last = choices[row][twist + reach(row, limit)].after(last)
+    twist += last.twist
+    turns.push(last)
+  }
+
+  turns
+}
