@@ -1,4 +1,5 @@
 // How one card behaves: which thread a quarter turn shows, and which way the stitch leans.
+import ./rules { is_stitch_of, twist_after, yarn_on_top }
 
 // A yarn is known by the symbol that the weaver chose for its color.
 pub type Yarn = Char
@@ -29,6 +30,8 @@ pub data Card { threading: Threading, holes: [Yarn; 4] }
 // Returns the yarn that shows when a card with this much twist is turned. That's the thread which
 // is at the top both before and after the turn, so a reversal shows the same thread again.
 pub fn Card.shows(self, twist: Int, turn: Turn) -> Yarn {
+  claim result == yarn_on_top(self, twist, turn)
+
   position = twist.floor_mod(4)
   match turn {
     :forward => @holes[position]
@@ -50,8 +53,14 @@ pub data Wish { yarn: Yarn?, slant: Slant? = none }
 pub data Stitch { turn: Turn, yarn: Yarn, slant: Slant, twist: Int }
 
 pub fn Card.weave(self, turns: [Turn]) -> List<Stitch> {
+  claim result.size == turns.size
+  claim every row, stitch in result { is_stitch_of(stitch, self, turns, row) }
+
   var stitches = List<Stitch>(), twist = 0
-  for turn in turns {
+  for row, turn in turns {
+    invariant stitches.size == row and twist == twist_after(turns, row)
+    invariant every done, stitch in stitches { is_stitch_of(stitch, self, turns, done) }
+
     yarn = @shows(twist, turn)
     twist += turn.twist
     stitches.push(Stitch { turn, yarn, slant: slant_of(@threading, turn), twist })

@@ -3,7 +3,12 @@
 // All that the rest of a plan depends on is the row, the twist so far and the last turn. So the
 // planner works back from the last row, finds the best turn for each of those states, and then
 // follows its choices from the first row.
+part proofs/planner
+
 import ./cards { Card, Turn, Wish, slant_of }
+import ./rules {
+  Score, is_best_plan, is_no_worse, is_rough, is_wrong, score_of, stays_within, twist_after,
+}
 
 // The most quarter turns of twist that a card may build up in either direction. No card could move
 // under a limit of 0.
@@ -34,13 +39,15 @@ fn ByLastTurn.after(self, last: Turn) -> read T {
 
 // What it costs to make one turn in this row. The first row ignores `last`.
 fn turn_cost(card: Card, wishes: [Wish], row: Int, twist: Int, last: Turn, turn: Turn) -> Cost {
+  claim scored(result) == turn_score(card, wishes, row, twist, last, turn)
+
   wish = wishes[row]
-  is_wrong = wish.yarn is some(yarn) and yarn != card.shows(twist, turn)
-  is_rough = wish.slant is some(slant) and slant != slant_of(card.threading, turn)
+  misses_yarn = wish.yarn is some(yarn) and yarn != card.shows(twist, turn)
+  misses_slant = wish.slant is some(slant) and slant != slant_of(card.threading, turn)
   Cost {
-    wrong_colors: if is_wrong { 1 } else { 0 },
+    wrong_colors: if misses_yarn { 1 } else { 0 },
     reversals: if row > 0 and turn != last { 1 } else { 0 },
-    rough_slants: if is_rough { 1 } else { 0 },
+    rough_slants: if misses_slant { 1 } else { 0 },
   }
 }
 
@@ -60,6 +67,11 @@ fn choose(
   twist: Int,
   last: Turn,
 ) -> Choice {
+  proved require 0 <= row < wishes.size and twist.abs() <= reach(row, limit)
+  proved require are_least_costs(ahead, card, wishes, limit, row + 1)
+  claim scored(result.cost) == least(card, wishes, limit, row, twist, last)
+  claim is_best_turn(card, wishes, limit, row, twist, last, result.turn)
+
   at = twist + reach(row + 1, limit)
   if twist == limit {
     return Choice {
@@ -82,6 +94,9 @@ fn choose(
 
 // Returns the best turn for each row, twist and last turn.
 fn choose_all(card: Card, wishes: [Wish], limit: Limit) -> List<List<ByLastTurn<Turn>>> {
+  claim result.size == wishes.size
+  claim every row, turns in result { are_best_turns(turns, card, wishes, limit, row) }
+
   var choices = List.filled(wishes.size, List<ByLastTurn<Turn>>())
   var ahead = List.filled(2 * reach(wishes.size, limit) + 1, ByLastTurn {
     forward: Cost {},
@@ -89,9 +104,24 @@ fn choose_all(card: Card, wishes: [Wish], limit: Limit) -> List<List<ByLastTurn<
   })
 
   for row in reverse 0..wishes.size {
+    invariant choices.size == wishes.size
+    invariant are_least_costs(ahead, card, wishes, limit, row)
+    invariant every later in row..wishes.size {
+      are_best_turns(choices[later], card, wishes, limit, later)
+    }
+
     most = reach(row, limit)
     var costs = List<ByLastTurn<Cost>>(), turns = List<ByLastTurn<Turn>>()
     for at in 0..2 * most + 1 {
+      invariant costs.size == at and turns.size == at
+      invariant every done, entry in costs {
+        is_least_entry(entry, card, wishes, limit, row, done - most)
+      }
+
+      invariant every done, entry in turns {
+        is_best_entry(entry, card, wishes, limit, row, done - most)
+      }
+
       forward = choose(card, wishes, limit, ahead, row, at - most, :forward)
       backward = choose(card, wishes, limit, ahead, row, at - most, :backward)
       costs.push(ByLastTurn { forward: forward.cost, backward: backward.cost })
@@ -106,12 +136,46 @@ fn choose_all(card: Card, wishes: [Wish], limit: Limit) -> List<List<ByLastTurn<
 }
 
 pub fn best_turns(card: Card, wishes: [Wish], limit: Limit) -> List<Turn> {
+  claim is_best_plan(result, card, wishes, limit)
+
+  // However good a run of turns in one direction would look, the card is never overwound by it.
+  claim every rows in 0..=result.size {
+    (result[..rows].count_of(:forward) - result[..rows].count_of(:backward)).abs() <= limit
+  }
+
+  claim terminates
+
   choices = choose_all(card, wishes, limit)
   var turns = List<Turn>(), twist = 0, last = Turn.forward
   for row in 0..wishes.size {
-    last = choices[row][twist + reach(row, limit)].after(last)
+    invariant turns.size == row
+      and twist == twist_after(turns, row)
+      and last == last_turn(turns, row)
+    invariant twist.abs() <= reach(row, limit) and stays_within(turns, limit)
+    invariant added(
+      score_of(card, wishes, turns, row),
+      least(card, wishes, limit, row, twist, last),
+    ) == least(card, wishes, limit, 0, 0, :forward)
+
+    spec before = turns
+    turn = choices[row][twist + reach(row, limit)].after(last)
+    prove is_best_turn(card, wishes, limit, row, twist, last, turn)
+    last = turn
     twist += last.twist
     turns.push(last)
+    proof later_turns_change_nothing(card, wishes, before, last)
+    proof score_grows_by_row(card, wishes, turns, row)
+  }
+
+  prove every other: List<Turn> {
+    if other.size == wishes.size and stays_within(other, limit) {
+      is_no_worse(
+        least(card, wishes, limit, 0, 0, :forward),
+        score_of(card, wishes, other, wishes.size),
+      )
+    }
+  } by {
+    no_plan_beats_least(card, wishes, limit, other, 0)
   }
 
   turns

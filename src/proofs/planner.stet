@@ -1,0 +1,161 @@
+// Why the planner's answer is the best. Its tables hold `least`, following its choices scores
+// exactly `least`, and no plan within the limit scores less than that.
+part of planner
+
+spec fn scored(cost: Cost) -> Score {
+  Score {
+    wrong_colors: cost.wrong_colors,
+    reversals: cost.reversals,
+    rough_slants: cost.rough_slants,
+  }
+}
+
+spec fn added(a: Score, b: Score) -> Score {
+  Score {
+    wrong_colors: a.wrong_colors + b.wrong_colors,
+    reversals: a.reversals + b.reversals,
+    rough_slants: a.rough_slants + b.rough_slants,
+  }
+}
+
+spec fn last_turn(turns: [Turn], row: Int) -> Turn {
+  if 0 < row <= turns.size { turns[row - 1] } else { :forward }
+}
+
+spec fn turn_score(
+  card: Card,
+  wishes: [Wish],
+  row: Int,
+  twist: Int,
+  last: Turn,
+  turn: Turn,
+) -> Score {
+  has_row = 0 <= row < wishes.size
+  Score {
+    wrong_colors: if has_row and is_wrong(card, wishes[row], twist, turn) { 1 } else { 0 },
+    reversals: if row > 0 and turn != last { 1 } else { 0 },
+    rough_slants: if has_row and is_rough(card, wishes[row], turn) { 1 } else { 0 },
+  }
+}
+
+// The least score of the rows from `row` on.
+spec fn least(card: Card, wishes: [Wish], limit: Int, row: Int, twist: Int, last: Turn) -> Score {
+  decreases wishes.size - row
+
+  if row >= wishes.size {
+    return Score { wrong_colors: 0, reversals: 0, rough_slants: 0 }
+  }
+
+  forward = added(
+    turn_score(card, wishes, row, twist, last, :forward),
+    least(card, wishes, limit, row + 1, twist + 1, :forward),
+  )
+  backward = added(
+    turn_score(card, wishes, row, twist, last, :backward),
+    least(card, wishes, limit, row + 1, twist - 1, :backward),
+  )
+  if twist >= limit { return backward }
+  if twist <= -limit or is_no_worse(forward, backward) { forward } else { backward }
+}
+
+spec fn is_best_turn(
+  card: Card,
+  wishes: [Wish],
+  limit: Int,
+  row: Int,
+  twist: Int,
+  last: Turn,
+  turn: Turn,
+) -> Bool {
+  next = twist + turn.twist
+  -limit <= next <= limit
+    and least(card, wishes, limit, row, twist, last) == added(
+      turn_score(card, wishes, row, twist, last, turn),
+      least(card, wishes, limit, row + 1, next, turn),
+    )
+}
+
+spec fn is_least_entry(
+  entry: ByLastTurn<Cost>,
+  card: Card,
+  wishes: [Wish],
+  limit: Int,
+  row: Int,
+  twist: Int,
+) -> Bool {
+  scored(entry.forward) == least(card, wishes, limit, row, twist, :forward)
+    and scored(entry.backward) == least(card, wishes, limit, row, twist, :backward)
+}
+
+spec fn is_best_entry(
+  entry: ByLastTurn<Turn>,
+  card: Card,
+  wishes: [Wish],
+  limit: Int,
+  row: Int,
+  twist: Int,
+) -> Bool {
+  is_best_turn(card, wishes, limit, row, twist, :forward, entry.forward)
+    and is_best_turn(card, wishes, limit, row, twist, :backward, entry.backward)
+}
+
+spec fn are_least_costs(
+  costs: [ByLastTurn<Cost>],
+  card: Card,
+  wishes: [Wish],
+  limit: Int,
+  row: Int,
+) -> Bool {
+  most = min(row, limit)
+  costs.size == 2 * most + 1
+    and every at, entry in costs { is_least_entry(entry, card, wishes, limit, row, at - most) }
+}
+
+spec fn are_best_turns(
+  turns: [ByLastTurn<Turn>],
+  card: Card,
+  wishes: [Wish],
+  limit: Int,
+  row: Int,
+) -> Bool {
+  most = min(row, limit)
+  turns.size == 2 * most + 1
+    and every at, entry in turns { is_best_entry(entry, card, wishes, limit, row, at - most) }
+}
+
+proof fn later_turns_change_nothing(card: Card, wishes: [Wish], turns: [Turn], next: Turn) {
+  claim every rows in 0..=turns.size {
+    twist_after(turns + [next], rows) == twist_after(turns, rows)
+  }
+
+  claim every rows in 0..=turns.size {
+    score_of(card, wishes, turns + [next], rows) == score_of(card, wishes, turns, rows)
+  }
+}
+
+proof fn score_grows_by_row(card: Card, wishes: [Wish], turns: [Turn], row: Int) {
+  require 0 <= row < turns.size and row < wishes.size
+  claim score_of(card, wishes, turns, row + 1) == added(
+    score_of(card, wishes, turns, row),
+    turn_score(card, wishes, row, twist_after(turns, row), last_turn(turns, row), turns[row]),
+  )
+}
+
+// However well a plan is finished from some row, it can't do better than `least` says.
+proof fn no_plan_beats_least(card: Card, wishes: [Wish], limit: Int, turns: [Turn], row: Int) {
+  require turns.size == wishes.size and stays_within(turns, limit) and 0 <= row <= turns.size
+  claim is_no_worse(
+    added(
+      score_of(card, wishes, turns, row),
+      least(card, wishes, limit, row, twist_after(turns, row), last_turn(turns, row)),
+    ),
+    score_of(card, wishes, turns, turns.size),
+  )
+  decreases turns.size - row
+
+  if row < turns.size {
+    no_plan_beats_least(card, wishes, limit, turns, row + 1)
+    score_grows_by_row(card, wishes, turns, row)
+    prove -limit <= twist_after(turns, row + 1) <= limit
+  }
+}
