@@ -1,0 +1,150 @@
+// Reads a weaver's design: her colors, her threading and her motif. README.md has the format.
+import colors { Color }
+import ./cards { Card, Threading, Yarn, hole_names }
+
+pub data Dye { color: Color, name: Text }
+
+// The motif's lines as they're drawn, from the top down. A cell is none if any yarn will do.
+pub type Motif = List<List<Yarn?>>
+
+pub data Design { dyes: Map<Yarn, Dye>, cards: List<Card>, motif: Motif }
+
+// The line is none if the mistake is that something is missing.
+pub data Mistake { line: Int?, message: Text }
+
+data Line { number: Int, text: Str }
+
+fn Line.mistake(self, message: Str) -> Mistake { Mistake { line: @number, message } }
+
+fn missing(what: Str) -> Mistake { Mistake { line: none, message: "there is no {what}" } }
+
+// Splits a line into its first word and the rest.
+fn Line.cut_word(self) -> (Str, Line) {
+  end = @text.find_in(blanks) else @text.size
+  (@text[..end], Line { number: @number, text: @text[end..].trim() })
+}
+
+const blanks = ascii_set(" \t")
+
+// Returns a line's symbols, which may be spaced out in any way.
+fn Line.symbols(self) -> List<Char> { @text.char_list().filter(c => c != ' ' and c != '\t') }
+
+fn Line.symbol_per_card(self, card_count: Int) -> List<Char> {
+  symbols = @symbols()
+  if symbols.size != card_count {
+    fail @mistake(
+      "found {symbols.size.with_noun("symbol", "symbols")} for {card_count.with_noun("card", "cards")}"
+    )
+  }
+
+  symbols
+}
+
+fn Line.yarn(self, symbol: Char, dyes: Map<Yarn, Dye>) -> Yarn {
+  if not dyes.has(symbol) { fail @mistake("no color has the symbol '{symbol}'") }
+  symbol
+}
+
+// Leaves out blank lines and comments.
+fn lines_of(text: Str) -> List<Line> {
+  var lines = List<Line>()
+  for index, raw in text.trim_prefix("\u{feff}").lines() {
+    line = Line { number: index + 1, text: raw.trim() }
+    if line.text.is_empty() or line.text.starts_with("//") { continue }
+    if line.text.char_list().any(c => c != '\t' and c.is_unsafe_to_print()) {
+      fail line.mistake("found a character that can't be printed")
+    }
+
+    lines.push(line)
+  }
+
+  lines
+}
+
+// Reads what follows the word "color".
+fn add_dye(edit dyes: Map<Yarn, Dye>, line: Line) {
+  (word, rest) = line.cut_word()
+  (value, name) = rest.cut_word()
+  [symbol] = word.char_list() else fail line.mistake("a color needs a symbol of one character")
+  if symbol is not '!'..='~' or symbol is '?' | '/' {
+    fail line.mistake("a color's symbol has to be ASCII, and can't be ? or /")
+  }
+
+  if dyes.has(symbol) { fail line.mistake("'{symbol}' already has a color") }
+  color = colors.parse(value) else fail line.mistake("expected a color such as navy or #1b2a49")
+  if color.alpha() != 255 { fail line.mistake("a yarn can't be transparent") }
+
+  // Yarns are compared by symbol, so a twin would make right stitches count as wrong.
+  for other, dye in dyes {
+    if dye.color == color { fail line.mistake("'{other}' is already this color") }
+  }
+
+  dyes[symbol] = Dye { color, name: if name.text.is_empty() { value } else { name.text } }
+}
+
+fn read_threadings(line: Line) -> List<Threading> {
+  var threadings = List<Threading>()
+  for symbol in line.symbols() {
+    threadings.push(match symbol {
+      'S' => :s
+      'Z' => :z
+      else => fail line.mistake("a card is threaded S or Z, not '{symbol}'")
+    })
+  }
+
+  if threadings.is_empty() { fail line.mistake("expected an S or a Z for each card") }
+  threadings
+}
+
+fn read_cards(lines: Map<Text, Line>, dyes: Map<Yarn, Dye>) -> List<Card> {
+  threadings = read_threadings(lines.get("threading") else fail missing("threading line"))
+  var holes = List<List<Yarn>>()
+  for name in hole_names {
+    line = lines.get(name) else fail missing("line for hole {name}")
+    holes.push(line.symbol_per_card(threadings.size).map(symbol => line.yarn(symbol, dyes)))
+  }
+
+  List.filled_by(threadings.size, at => {
+    Card {
+      threading: threadings[at],
+      holes: [holes[0][at], holes[1][at], holes[2][at], holes[3][at]],
+    }
+  })
+}
+
+fn read_motif(lines: [Line], card_count: Int, dyes: Map<Yarn, Dye>) -> Motif {
+  var motif = Motif()
+  for line in lines {
+    var cells = List<Yarn?>()
+    for symbol in line.symbol_per_card(card_count) {
+      cells.push(if symbol == '?' { none } else { line.yarn(symbol, dyes) })
+    }
+
+    motif.push(cells)
+  }
+
+  motif
+}
+
+pub fn parse(text: Str) -> Design {
+  lines = lines_of(text)
+  motif_at =
+    lines.find_where(line => line.text == "motif") else fail missing("line that says motif")
+  var dyes = Map<Yarn, Dye>(), card_lines = Map<Text, Line>()
+  for line in lines[..motif_at] {
+    (keyword, rest) = line.cut_word()
+    match keyword {
+      "color" => add_dye(edit dyes, rest)
+      "threading" | "A" | "B" | "C" | "D" => {
+        if card_lines.has(keyword) { fail line.mistake("{keyword} is given twice") }
+        card_lines[keyword] = rest
+      }
+      else => fail line.mistake("expected color, A, B, C, D, threading or motif")
+    }
+  }
+
+  cards = read_cards(card_lines, dyes)
+  motif = read_motif(lines[motif_at + 1..], cards.size, dyes)
+  if motif.is_empty() { fail lines[motif_at].mistake("the motif has no rows") }
+  Design { dyes, cards, motif }
+}

@@ -1,0 +1,77 @@
+import ./loom { card_of }
+
+const sample = """
+  // Two cards
+  color . ivory
+  color # #8b1e2d madder red
+
+  A # .
+  B ..
+  C .#
+  D ##
+  threading SZ
+
+  motif
+  #?
+  . #
+  """
+
+test "a design is read" {
+  design = parse(sample)
+  expect design.cards == [card_of("S#..#"), card_of("Z..##")]
+  expect design.motif == [[some('#'), none], [some('.'), some('#')]]
+  expect design.dyes.get('#') == Dye { color: colors.rgb(0x8b, 0x1e, 0x2d), name: "madder red" }
+  expect design.dyes.get('.') == Dye { color: colors.rgb(255, 255, 240), name: "ivory" }
+}
+
+test "a file from a Windows editor reads the same" {
+  expect parse("\u{feff}" + sample.replace("\n", "\r\n").replace(" .", "\t.")) == parse(sample)
+}
+
+// Returns the complaint about the sample once it has been edited.
+fn complaint(before: Str, after: Str) -> Text {
+  _ = parse(sample.replace(before, after)) catch mistake {
+    return "{mistake.line else 0}: {mistake.message}"
+  }
+
+  "accepted"
+}
+
+test "mistakes in the colors" {
+  expect complaint("color . ivory", "color") == "2: a color needs a symbol of one character"
+  expect complaint(". ivory", "ivory") == "2: a color needs a symbol of one character"
+  expect complaint(". ivory", "{each("?", "/", "é")} ivory")
+    == "2: a color's symbol has to be ASCII, and can't be ? or /"
+  expect complaint("ivory", each("", "ivry", "#12"))
+    == "2: expected a color such as navy or #1b2a49"
+  expect complaint("ivory", "#fff8") == "2: a yarn can't be transparent"
+  expect complaint("color #", "color .") == "3: '.' already has a color"
+  expect complaint("#8b1e2d", "#fffff0") == "3: '.' is already this color"
+  expect complaint("madder", "\u{1b}[2J") == "3: found a character that can't be printed"
+}
+
+test "mistakes in the threading" {
+  expect complaint("B ..", "E ..") == "6: expected color, A, B, C, D, threading or motif"
+  expect complaint("B ..", "A ..") == "6: A is given twice"
+  expect complaint("B ..", "") == "0: there is no line for hole B"
+  expect complaint("B ..", "B .") == "6: found 1 symbol for 2 cards"
+  expect complaint("B ..", "B .?") == "6: no color has the symbol '?'"
+  expect complaint("SZ", "SX") == "9: a card is threaded S or Z, not 'X'"
+  expect complaint("SZ", "") == "9: expected an S or a Z for each card"
+  expect complaint("threading SZ", "") == "0: there is no threading line"
+}
+
+test "mistakes in the motif" {
+  expect complaint(sample, "") == "0: there is no line that says motif"
+  expect complaint("#?\n. #", "") == "11: the motif has no rows"
+  expect complaint("#?", "#?#") == "12: found 3 symbols for 2 cards"
+  expect complaint("#?", "#x") == "12: no color has the symbol 'x'"
+}
+
+test "a damaged design is refused, or is still whole" (position: u16, inserted: Text, cut: u8) {
+  at = Int(position) % sample.size
+  text = "{sample[..at]}{inserted}{sample[min(at + cut % 4, sample.size)..]}"
+  design = parse(text) catch _ { return }
+  expect design.motif.size > 0 and design.motif.all(line => line.size == design.cards.size)
+  expect design.cards.all(card => card.holes.all(yarn => design.dyes.has(yarn)))
+}
