@@ -1,0 +1,61 @@
+// Plans a whole band. Everything that the command writes is drawn from the Band that this returns.
+import ./cards { Card, Stitch, Turn, Wish, Yarn }
+import ./designs { Design, Dye }
+import ./motifs { follows_motif }
+import ./planner { Limit }
+import ./rules { is_best_plan, is_stitch_of }
+
+// One card's part of the band.
+pub type Cord {
+  pub readonly card: Card,
+  pub readonly wishes: List<Wish>,
+  pub readonly limit: Limit,
+  turns: List<Turn>,
+  pub readonly stitches: List<Stitch>,
+}
+  claim is_best_plan(@turns, @card, @wishes, @limit)
+  claim @stitches.size == @turns.size
+  claim every row, stitch in @stitches { is_stitch_of(stitch, @card, @turns, row) }
+
+pub fn Cord.new(card: Card, take wishes: List<Wish>, limit: Limit) -> Cord {
+  claim result.card == card and result.wishes == old wishes and result.limit == limit
+
+  turns = planner.best_turns(card, wishes, limit)
+  Cord { card, stitches: card.weave(turns), wishes, limit, turns }
+}
+
+pub fn Cord.is_reversal(self, row: Int) -> Bool {
+  row > 0 and @stitches[row].turn != @stitches[row - 1].turn
+}
+
+// The most twist that the card ever has, in either direction.
+pub fn Cord.peak_twist(self) -> Int { @stitches.map(stitch => stitch.twist.abs()).max() else 0 }
+
+pub data Band { dyes: Map<Yarn, Dye>, cords: List<Cord>, rows: Size, limit: Limit }
+
+pub fn Band.dye(self, yarn: Yarn) -> read Dye {
+  @dyes.get(yarn) else panic("every yarn of a design has a color")
+}
+
+// Repeats the motif for this many rows. Twist carries over, so they're all planned together.
+pub fn plan(design: Design, rows: Size, limit: Limit) -> Band {
+  claim result.cords.size == design.cards.size and result.rows == rows and result.limit == limit
+  claim every at, cord in result.cords {
+    cord.card == design.cards[at]
+      and cord.limit == limit
+      and cord.wishes.size == rows
+      and follows_motif(cord.wishes, design.motif, at)
+  }
+
+  // No card is ever left out of a row, or overwound.
+  claim every cord in result.cords {
+    cord.stitches.size == rows and every stitch in cord.stitches { stitch.twist.abs() <= limit }
+  }
+
+  var cords = List<Cord>()
+  for at, card in design.cards {
+    cords.push(Cord(card, motifs.wishes_for(design.motif, at, rows), limit))
+  }
+
+  Band { dyes: design.dyes, cords, rows, limit }
+}
