@@ -31,6 +31,8 @@ pub fn Cord.is_reversal(self, row: Int) -> Bool {
 // The most twist that the card ever has, in either direction.
 pub fn Cord.peak_twist(self) -> Int { @stitches.map(stitch => stitch.twist.abs()).max() else 0 }
 
+pub fn Cord.final_twist(self) -> Int { @stitches.last()?.twist else 0 }
+
 pub data Band { dyes: Map<Yarn, Dye>, cords: List<Cord>, rows: Size, limit: Limit }
 
 pub fn Band.dye(self, yarn: Yarn) -> read Dye {

@@ -1,48 +1,80 @@
-// program [FILE]
+// bands DESIGN FOLDER [--limit N] [--repeat N]
 //
-// Reads the named file, or standard input if there's none, passes the bytes to the rules module,
-// and writes the result to standard output.
+// Reads a design, plans the band, and saves what the weaver needs in the folder.
 import cli
 import io
 import system
-import ./passthrough
+import ./bands { Band }
+import ./designs { Design }
+import ./planner { Limit }
+import ./text_chart
 
-// Reads a file, and writes the result.
-data Options { file: cli.File? }
-
-Options is cli.Cli { file as "FILE" }
-
-// The ways that a run can fail. Each one holds the message for the user.
-type Failure = read_failed(Text) | write_failed(Text)
-
-// This keeps the whole input in memory. If it may be large, use the reader's `each_line` instead.
-fn read_input(file: cli.File?) -> List<u8> {
-  reader = if file is some(named) { io.reader(named.path()) } else { io.stdin() }
-  reader.read_all()
+// Plans the turns of four-holed weaving cards that draw a motif within a limit on twist.
+data Options {
+  design: cli.File,     // the colors, threading and motif
+  folder: cli.File,     // where to save the band, the chart and the compromises
+  limit: Limit = 16,    // the most twist that a card may build up, in quarter turns
+  repeat: Repeats = 1,  // how many times to weave the motif
 }
 
-// If you add commands that change saved data, have them all save through one function, and check
-// your rules about that data there (`stet doc PROVE-MORE.change`).
-fn run(options: Options) {
-  input = read_input(options.file) catch e { fail Failure.read_failed("{e}") }
-  output = passthrough.process(input)
-  io.with_stdout(printer => printer(output)) catch e {
-    fail Failure.write_failed("the output is incomplete: {e.text()}")
+Options is cli.Cli {
+  design as "DESIGN", folder as "FOLDER", limit as "-l --limit N", repeat as "-r --repeat N"
+}
+
+type Repeats = Int where it >= 1, "has to be at least 1"
+
+data Failure { exit_code: u8, message: Text }
+
+const bad_design: u8 = 1
+const bad_command: u8 = 2
+const not_saved: u8 = 3
+
+fn read_design(path: Path, name: Str) -> Design {
+  text = io.read_text(path) catch e {
+    fail Failure { exit_code: bad_command, message: e.unquoted() }
+  }
+
+  designs.parse(text) catch mistake {
+    place = if mistake.line is some(line) { "{name}:{line}" } else { "{name}" }
+    fail Failure { exit_code: bad_design, message: "{place}: {mistake.message}" }
   }
 }
 
-// Prints the message on standard error, with any control characters escaped, and returns the code.
-fn report_error(exit_code: u8, message: Str) -> u8 {
-  io.report(exit_code, "program: {system.unquoted_line(message)}")
+data Output { name: Text, contents: Text }
+
+fn outputs_for(band: Band) -> List<Output> {
+  [Output { name: "chart.txt", contents: text_chart.write(band) }]
+}
+
+fn save(outputs: [Output], folder: Path, design: Path) {
+  for output in outputs {
+    if io.is_same_file(design, "{folder}/{output.name}") {
+      fail Failure {
+        exit_code: bad_command,
+        message: "saving {output.name} would overwrite the design",
+      }
+    }
+  }
+
+  io.make_folders(folder)
+  for output in outputs { io.save("{folder}/{output.name}", output.contents) }
+}
+
+fn run(options: Options) {
+  design = read_design(options.design.path(), options.design.text())
+  rows = Size.of(i128(design.motif.size) * options.repeat)
+    else fail Failure { exit_code: bad_command, message: "that many repeats can't fit in memory" }
+
+  band = bands.plan(design, rows, options.limit)
+  save(outputs_for(band), options.folder.path(), options.design.path()) catch io.Error(e) {
+    fail Failure { exit_code: not_saved, message: e.unquoted() }
+  }
 }
 
 fn main() -> u8 {
-  options = cli.read<Options>("program") catch e { return cli.report(e) }
+  options = cli.read<Options>("bands") catch e { return cli.report(e) }
   run(options) catch failure {
-    return match failure {
-      :read_failed(message) => report_error(2, message)
-      :write_failed(message) => report_error(3, message)
-    }
+    return io.report(failure.exit_code, "bands: {system.unquoted_line(failure.message)}")
   }
 
   0

@@ -1,81 +1,105 @@
-// These tests run the real main on a simulated machine. Add your spec's examples here.
-import tasks
-import server/scenarios { CommandResult, check_concurrent, run_command, start_command }
+// These tests run the real main on a simulated machine.
+import server/scenarios { CommandResult, read_file, run_command, write_file }
 
-// Runs a test's commands on a machine that starts with these files.
+const arrow = """
+  color . ivory
+  color # #8b1e2d madder red
+  A ##.
+  B #..
+  C #.#
+  D ###
+  threading SSZ
+  motif
+  #..
+  #.#
+  ###
+  ##.
+  """
+
 fn with_tool(scene: fn()) {
-  scenarios.run(main, autostart: false, files: [("in", "a\nb\n")], scene)
+  scenarios.run(main, autostart: false, files: [("arrow", arrow)], scene)
 }
 
-// Commands that may run at the same time on the same files. List every command that writes, and one
-// that reads. The test pauses one command at each of its file operations in turn, and runs the
-// other meanwhile. If two runs never share a file, delete this table and its test.
-table Concurrent | arguments: Str {
-  read           | "in"
+fn refusal(exit_code: Int, message: Str) -> CommandResult {
+  CommandResult { exit_code, stderr: "bands: {message}\n" }
 }
 
-test "two commands at once act as if one ran after the other" (
-  first: Concurrent,
-  second: Concurrent,
-) with scenarios {
-  // `busy` lists the messages with which a command refuses to run beside another on purpose.
-  with_tool(() => check_concurrent(first.arguments, second.arguments, busy: ["it's busy"]))
-}
-
-// A test like this one suits a command that writes files. It tries a kill, a power loss and a
-// failing disk at each of the command's file operations, and then runs the command again. `reads`
-// are commands that print the state. Without them, it compares the files.
-//
-//   test "whatever fails, the state is the old one or the new one" with scenarios {
-//     with_tool(() => check_all_or_nothing("append in c", reads: ["show c"]))
-//   }
-
-// The generated input uses only a few words, so that the same word often appears more than once.
-table Word | text: Str {
-  a        | "a"
-  b        | "b"
-  blank    | ""
-}
-
-// Replace this with a model of your spec: work out the answer in a slow and obvious way, and
-// compare the whole output.
-test "matches a simple model" (words: List<Word>, ends_with_newline: Bool) with scenarios {
-  var input = words.map(word => word.text).join("\n")
-  if ends_with_newline { input += "\n" }
-  expected = input  // Compute this from `words`, as the spec describes.
+test "the turning chart is saved" with scenarios {
   with_tool(() => {
-    expect run_command("", input: input) == CommandResult { stdout: expected }
+    expect run_command("arrow out --limit 3").exit_code == 0
+    expect read_file("out/chart.txt") == """
+      COLORS
+      .  ivory
+      #  madder red
+
+      THREADING
+      Card 1 is on your left. Start with A at the top nearest you, B below it, and D at the top
+      farthest from you. An S card turned forward makes a stitch that leans like /.
+
+      Card     1   2   3
+      A        #   #   .
+      B        #   .   .
+      C        #   .   #
+      D        #   #   #
+      S or Z   S   S   Z
+
+      TURNS
+      F is a quarter turn forward, with the top edge moving away from you, and B is one backward.
+      A star marks a card that changes direction.
+
+      Card     1   2   3
+      Row 1    F   F   F
+      Row 2    B*  F   B*
+      Row 3    B   F   B
+      Row 4    B   B*  B
+
+      TWIST
+      In quarter turns, with a limit of 3 either way. Backward twist is negative at the end.
+
+      Card     1   2   3
+      Most     2   3   2
+      At end  -2   2  -2
+
+      """
   })
 }
 
-// Changes one byte of a valid input, or truncates the input there. A loop that stops making
-// progress runs into the limits and fails this test.
-test "damaged input doesn't hang the program" (position: u16, new_byte: u8?) {
-  var input = copy "a\nb\n".bytes  // Use an input that has every part of your format in it.
-  index = Int(position) % input.size
-  if new_byte is some(byte) { input[index] = byte } else { input.truncate(index) }
-  _ = tasks.isolated(
-    limits: tasks.Limits { cpu: :total(1s), memory: 1 << 28 },
-    () => passthrough.process(input).size,
-  )
-}
-
-// Write one line for each case. Keep long output in a file:
-// `const expected: [u8] = embed "../test/a.out"`.
-test "the spec's examples, and each exit code" with scenarios {
+test "a mistake in the design is pointed out, and nothing is saved" with scenarios {
   with_tool(() => {
-    expect run_command("in") == CommandResult { stdout: "a\nb\n" }
-    expect run_command("x")
-      == CommandResult { exit_code: 2, stderr: "program: \"x\": no such file or folder\n" }
-    expect run_command("--help").stdout.contains("usage")
+    write_file("bad", arrow.replace("#.#\n###", "#.#\n#x#"))
+    expect run_command("bad out") == refusal(1, "bad:11: no color has the symbol 'x'")
+    write_file("empty", "")
+    expect run_command("empty out") == refusal(1, "empty: there is no line that says motif")
+    expect read_file("out/chart.txt") is none
   })
 }
 
-// To choose another code, print with `io.write_stdout`.
-test "a reader that goes away ends the tool with 141" with scenarios {
+test "a wrong command is refused" with scenarios {
   with_tool(() => {
-    process = start_command("in")
-    process.close_output()
-    expect process.wait_for_exit(1m) == 141
+    expect run_command("nothing out") == refusal(2, "nothing: no such file or folder")
+    for option in ["--limit 0", "--limit -1", "--repeat 0"] {
+      refused = run_command("arrow out {option}")
+      expect refused.exit_code == 2 and refused.stderr.contains("has to be at least 1")
+    }
+
+    expect run_command("arrow out --repeat 9223372036854775807")
+      == refusal(2, "that many repeats can't fit in memory")
+    expect read_file("out/chart.txt") is none
+  })
+}
+
+test "the design is never overwritten" with scenarios {
+  with_tool(() => {
+    write_file("chart.txt", arrow)
+    expect run_command("chart.txt .") == refusal(2, "saving chart.txt would overwrite the design")
+    expect read_file("chart.txt") == arrow
+  })
+}
+
+test "a folder that can't be made is reported" with scenarios {
+  with_tool(() => {
+    failed = run_command("arrow arrow")
+    expect failed.exit_code == 3 and failed.stdout == ""
+    expect read_file("arrow") == arrow
   })
 }
