@@ -3,7 +3,7 @@ import ./cards { Card, Stitch, Turn, Wish, Yarn }
 import ./designs { Design, Dye }
 import ./motifs { follows_motif }
 import ./planner { Limit }
-import ./rules { is_best_plan, is_stitch_of }
+import ./rules { is_best_plan, is_rough, is_stitch_of, is_wrong, twist_after }
 
 // One card's part of the band.
 pub type Cord {
@@ -26,6 +26,20 @@ pub fn Cord.new(card: Card, take wishes: List<Wish>, limit: Limit) -> Cord {
 
 pub fn Cord.is_reversal(self, row: Int) -> Bool {
   row > 0 and @stitches[row].turn != @stitches[row - 1].turn
+}
+
+pub fn Cord.has_wrong_color(self, row: Int) -> Bool {
+  require 0 <= row < @stitches.size
+  claim result == is_wrong(@card, @wishes[row], twist_after(@turns, row), @turns[row])
+
+  @wishes[row].yarn is some(yarn) and yarn != @stitches[row].yarn
+}
+
+pub fn Cord.has_rough_slant(self, row: Int) -> Bool {
+  require 0 <= row < @stitches.size
+  claim result == is_rough(@card, @wishes[row], @turns[row])
+
+  @wishes[row].slant is some(slant) and slant != @stitches[row].slant
 }
 
 // The most twist that the card ever has, in either direction.

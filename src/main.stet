@@ -5,6 +5,7 @@ import cli
 import io
 import system
 import ./bands { Band }
+import ./compromises
 import ./designs { Design }
 import ./planner { Limit }
 import ./text_chart
@@ -43,7 +44,10 @@ fn read_design(path: Path, name: Str) -> Design {
 data Output { name: Text, contents: Text }
 
 fn outputs_for(band: Band) -> List<Output> {
-  [Output { name: "chart.txt", contents: text_chart.write(band) }]
+  [
+    Output { name: "chart.txt", contents: text_chart.write(band) },
+    Output { name: "compromises.txt", contents: compromises.write(band) },
+  ]
 }
 
 fn save(outputs: [Output], folder: Path, design: Path) {
@@ -69,6 +73,8 @@ fn run(options: Options) {
   save(outputs_for(band), options.folder.path(), options.design.path()) catch io.Error(e) {
     fail Failure { exit_code: not_saved, message: e.unquoted() }
   }
+
+  Console.print(compromises.summary(band))
 }
 
 fn main() -> u8 {

@@ -64,6 +64,17 @@ test "the turning chart is saved" with scenarios {
   })
 }
 
+test "the compromises are saved, and summed up on the screen" with scenarios {
+  with_tool(() => {
+    ran = run_command("arrow out --limit 3")
+    expect ran
+      == CommandResult { stdout: "3 cards, 4 rows: 3 wrong colors, 3 reversals, 1 rough slant.\n" }
+    saved = read_file("out/compromises.txt") else panic("nothing was saved")
+    expect saved.starts_with(ran.stdout)
+      and saved.contains("Row 2: . (ivory) in place of # (madder red).")
+  })
+}
+
 test "a mistake in the design is pointed out, and nothing is saved" with scenarios {
   with_tool(() => {
     write_file("bad", arrow.replace("#.#\n###", "#.#\n#x#"))

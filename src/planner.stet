@@ -180,3 +180,32 @@ pub fn best_turns(card: Card, wishes: [Wish], limit: Limit) -> List<Turn> {
 
   turns
 }
+
+// Returns what the best plan would cost if twist didn't matter. A card then has only four states,
+// so this is much quicker than planning under a huge limit.
+pub fn cost_without_limit(card: Card, wishes: [Wish]) -> Cost {
+  var ahead = List.filled(4, ByLastTurn { forward: Cost {}, backward: Cost {} })
+  for row in reverse 0..wishes.size {
+    ahead = List.filled_by(4, position => ByLastTurn {
+      forward: least_without_limit(card, wishes, ahead, row, position, :forward),
+      backward: least_without_limit(card, wishes, ahead, row, position, :backward),
+    })
+  }
+
+  ahead[0].forward
+}
+
+fn least_without_limit(
+  card: Card,
+  wishes: [Wish],
+  ahead: [ByLastTurn<Cost>],
+  row: Int,
+  position: Int,
+  last: Turn,
+) -> Cost {
+  min(
+    turn_cost(card, wishes, row, position, last, :forward).plus(ahead[(position + 1) % 4].forward),
+    turn_cost(card, wishes, row, position, last, :backward)
+      .plus(ahead[(position + 3) % 4].backward),
+  )
+}

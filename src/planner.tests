@@ -50,3 +50,13 @@ test "the plan is as good as the best of all possible plans" (
   expect score is not none
   expect score == best_of_every_plan(card, wishes, limit)
 }
+
+test "the cost with no limit is that of the best of all possible plans" (
+  small_card: SmallCard,
+  small_wishes: FewWishes,
+) {
+  wishes = small_wishes.map(small => small.wish())
+  cost = cost_without_limit(small_card.card(), wishes)
+  expect best_of_every_plan(small_card.card(), wishes, Int.max_value())
+    == (cost.wrong_colors, cost.reversals, cost.rough_slants)
+}

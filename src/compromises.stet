@@ -1,0 +1,86 @@
+// Lists where a band falls short of its motif, and what the twist limit has cost.
+import ./bands { Band, Cord }
+import ./cards { Yarn }
+import ./planner { Cost }
+
+// Rows count from 0 here, and from 1 in what's written.
+data CardCompromises {
+  wrong_rows: List<Int>,
+  rough_rows: List<Int>,
+  reversals: Int,
+  without_limit: Cost,
+}
+
+fn CardCompromises.cost(self) -> Cost {
+  Cost { wrong_colors: @wrong_rows.size, reversals: @reversals, rough_slants: @rough_rows.size }
+}
+
+fn find_in(cord: Cord) -> CardCompromises {
+  claim every row in 0..cord.stitches.size {
+    result.wrong_rows.has(row)
+      == (cord.wishes[row].yarn is some(yarn) and yarn != cord.stitches[row].yarn)
+  }
+
+  rows = List.filled_by(cord.stitches.size, row => row)
+  CardCompromises {
+    wrong_rows: rows.filter(row => cord.has_wrong_color(row)),
+    rough_rows: rows.filter(row => cord.has_rough_slant(row)),
+    reversals: rows.count(row => cord.is_reversal(row)),
+    without_limit: planner.cost_without_limit(cord.card, cord.wishes),
+  }
+}
+
+fn describe_cost(cost: Cost) -> Text {
+  [
+    cost.wrong_colors.with_noun("wrong color", "wrong colors"),
+    cost.reversals.with_noun("reversal", "reversals"),
+    cost.rough_slants.with_noun("rough slant", "rough slants"),
+  ].join(", ")
+}
+
+fn describe_yarn(band: Band, yarn: Yarn) -> Text { "{yarn} ({band.dye(yarn).name})" }
+
+fn describe_wrong_color(band: Band, cord: Cord, row: Int) -> Text {
+  wanted = cord.wishes[row].yarn else panic("a stitch is only wrong if a yarn was wished for")
+  shown = cord.stitches[row].yarn
+  cause = if cord.card.holes.has(wanted) { "" } else { ", which isn't on this card" }
+  "Row {row + 1}: {describe_yarn(band, shown)} in place of {describe_yarn(band, wanted)}{cause}."
+}
+
+// Returns no lines for a card that gave nothing up. A reversal that the motif needs doesn't count.
+fn CardCompromises.lines(self, band: Band, cord: Cord) -> List<Text> {
+  var lines = @wrong_rows.map(row => describe_wrong_color(band, cord, row))
+  if not @rough_rows.is_empty() {
+    noun = if @rough_rows.size == 1 { "row" } else { "rows" }
+    lines.push(
+      "Leans against the outline in {noun} {@rough_rows.map(row => "{row + 1}").join(", ")}."
+    )
+  }
+
+  if @cost() != @without_limit {
+    lines.push("With no twist limit: {describe_cost(@without_limit)}.")
+  }
+
+  lines
+}
+
+pub fn summary(band: Band) -> Text {
+  var total = Cost {}
+  for cord in band.cords { total = total.plus(find_in(cord).cost()) }
+  size = "{band.cords.size.with_noun("card", "cards")}, {band.rows.with_noun("row", "rows")}"
+  "{size}: {describe_cost(total)}."
+}
+
+pub fn write(band: Band) -> Text {
+  var sections = ""
+  for at, cord in band.cords {
+    found = find_in(cord)
+    lines = found.lines(band, cord)
+    if lines.is_empty() { continue }
+    sections.add("\nCard {at + 1}: {describe_cost(found.cost())}.\n")
+    for line in lines { sections.add("  {line}\n") }
+  }
+
+  if sections.is_empty() { sections = "\nThere are no compromises.\n" }
+  "{summary(band)}\n{sections}"
+}
