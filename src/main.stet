@@ -4,6 +4,7 @@
 import cli
 import io
 import system
+import ./band_picture
 import ./bands { Band }
 import ./compromises
 import ./designs { Design }
@@ -45,6 +46,7 @@ data Output { name: Text, contents: Text }
 
 fn outputs_for(band: Band) -> List<Output> {
   [
+    Output { name: "band.svg", contents: band_picture.draw(band) },
     Output { name: "chart.txt", contents: text_chart.write(band) },
     Output { name: "compromises.txt", contents: compromises.write(band) },
   ]
