@@ -6,6 +6,7 @@ import io
 import system
 import ./band_picture
 import ./bands { Band }
+import ./chart_picture
 import ./compromises
 import ./designs { Design }
 import ./planner { Limit }
@@ -47,6 +48,7 @@ data Output { name: Text, contents: Text }
 fn outputs_for(band: Band) -> List<Output> {
   [
     Output { name: "band.svg", contents: band_picture.draw(band) },
+    Output { name: "chart.svg", contents: chart_picture.draw(band) },
     Output { name: "chart.txt", contents: text_chart.write(band) },
     Output { name: "compromises.txt", contents: compromises.write(band) },
   ]

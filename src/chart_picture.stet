@@ -1,0 +1,112 @@
+// Draws the turning chart as weavers usually do: the threading at the foot, row 1 above it, and
+// backward turns shaded. Beside it is the twist behind each card after each row.
+import markup
+import ./bands { Band }
+import ./cards { Slant, Yarn, hole_names }
+
+const cell = 22
+const left = 48
+const top = 100
+const panel_gap = 48
+const min_width = 560
+
+// Where the parts of the chart go.
+data Layout { cards: Int, rows: Int }
+
+fn Layout.turns_x(self, card: Int) -> Int { left + card * cell }
+fn Layout.twist_x(self, card: Int) -> Int { @turns_x(@cards) + panel_gap + card * cell }
+fn Layout.row_y(self, row: Int) -> Int { top + (@rows - 1 - row) * cell }
+
+// Line 0 below the rows has the cards' numbers, and the threading follows it.
+fn Layout.foot_y(self, line: Int) -> Int { top + (@rows + line) * cell }
+
+fn square(x: Int, y: Int, fill: Str) -> Html {
+  "<rect x=\"{x}\" y=\"{y}\" width=\"{cell}\" height=\"{cell}\" fill=\"{fill}\" stroke=\"#999\" stroke-width=\".5\"/>\n"
+}
+
+// Centers text in the cell at x and y, and squeezes it if it's long.
+fn label(x: Int, y: Int, text: Str) -> Html {
+  size = min(10, 36 / max(text.size, 1))
+  "<text x=\"{x + cell / 2}\" y=\"{y + 15}\" font-size=\"{size}\" text-anchor=\"middle\">{text}</text>\n"
+}
+
+fn caption(x: Int, y: Int, text: Str) -> Html { "<text x=\"{x}\" y=\"{y}\">{text}</text>\n" }
+
+fn oval(x: Int, y: Int, slant: Slant, fill: Str) -> Html {
+  angle = if slant == :rising { -50 } else { 50 }
+  "<ellipse rx=\"11\" ry=\"4.5\" transform=\"translate({x + cell / 2} {y + cell / 2}) rotate({angle})\" fill=\"{fill}\" stroke=\"#222\" stroke-width=\".6\"/>\n"
+}
+
+fn wrong_color_frame(x: Int, y: Int) -> Html {
+  "<rect x=\"{x + 1}\" y=\"{y + 1}\" width=\"{cell - 2}\" height=\"{cell - 2}\" fill=\"none\" stroke=\"#e0007a\" stroke-width=\"2\"/>\n"
+}
+
+// Fades from white with no twist, to orange at the forward limit or blue at the backward one.
+fn twist_color(twist: Int, limit: Int) -> Text {
+  share = F64(twist.abs()) / F64(limit)
+  "hsl({if twist > 0 { 28 } else { 208 }},80%,{(100.0 - 38.0 * share).to_fixed(0)}%)"
+}
+
+fn fill_of(band: Band, yarn: Yarn) -> Text { "{band.dye(yarn).color}" }
+
+fn draw_card(band: Band, layout: Layout, at: Int) -> List<Html> {
+  cord = band.cords[at]
+  x = layout.turns_x(at)
+  twist_x = layout.twist_x(at)
+  var parts = List<Html>()
+  for row, stitch in cord.stitches {
+    y = layout.row_y(row)
+    parts.push(square(x, y, if stitch.turn == :forward { "#fff" } else { "#bbb" }))
+    parts.push(oval(x, y, stitch.slant, fill_of(band, stitch.yarn)))
+    if cord.has_wrong_color(row) { parts.push(wrong_color_frame(x, y)) }
+    parts.push(square(twist_x, y, twist_color(stitch.twist, band.limit)))
+    parts.push(label(twist_x, y, "{stitch.twist}"))
+  }
+
+  parts.push(label(x, layout.foot_y(0), "{at + 1}"))
+  parts.push(label(twist_x, layout.foot_y(0), "{at + 1}"))
+  for hole, yarn in cord.card.holes {
+    parts.push(square(x, layout.foot_y(1 + hole), fill_of(band, yarn)))
+  }
+
+  parts.push(label(x, layout.foot_y(5), cord.card.threading.letter))
+  parts
+}
+
+pub fn draw(band: Band) -> Text {
+  layout = Layout { cards: band.cords.size, rows: band.rows }
+  var parts: List<Html> = [
+    caption(left, 28, "Weave from the bottom up. Turn white cells forward and gray ones backward."),
+    caption(left, 46, "A pink frame marks a wrong color."),
+    caption(left, 64, "Twist is in quarter turns, with a limit of {band.limit} either way."),
+    caption(left, top - 8, "Turns"),
+    caption(layout.twist_x(0), top - 8, "Twist"),
+  ]
+
+  for at in 0..band.cords.size { parts.append(draw_card(band, layout, at)) }
+  label_x = left - cell - 4
+  for row in 0..band.rows {
+    parts.push(label(label_x, layout.row_y(row), "{row + 1}"))
+    parts.push(label(layout.twist_x(0) - cell - 4, layout.row_y(row), "{row + 1}"))
+  }
+
+  for hole, name in hole_names { parts.push(label(label_x, layout.foot_y(1 + hole), name)) }
+  var y = layout.foot_y(6) + cell / 2
+  for yarn, dye in band.dyes {
+    parts.push(square(left, y, fill_of(band, yarn)))
+    parts.push(caption(left + cell + 8, y + 15, "{yarn}  {dye.name}"))
+    y += cell
+  }
+
+  width = max(layout.twist_x(layout.cards) + cell, min_width)
+  height = y + cell
+  picture: Html = """
+    <svg xmlns="http://www.w3.org/2000/svg" width="{width}" height="{height}" viewBox="0 0 {width} {height}" font-family="sans-serif" font-size="12">
+    <title>Turning chart</title>
+    <rect width="{width}" height="{height}" fill="#fff"/>
+    {parts}</svg>
+
+    """
+
+  picture.xml()
+}

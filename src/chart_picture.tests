@@ -1,0 +1,45 @@
+import ./designs
+
+// This card turns forward three times, and then the limit sends it back, to a wrong color.
+fn sample() -> Text {
+  design = designs.parse("""
+    color r red <script> & co
+    color k black
+    color b blue
+    A k
+    B k
+    C b
+    D r
+    threading Z
+    motif
+    r
+    b
+    k
+    k
+    """)
+
+  draw(bands.plan(design, 4, 3))
+}
+
+test "only the backward turn is shaded, and only the wrong color is framed" {
+  picture = sample()
+  expect picture.count(`fill="#bbb"`) == 1 and picture.contains(square(48, 100, "#bbb").text())
+  expect picture.count("#e0007a") == 1 and picture.contains(wrong_color_frame(48, 100).text())
+}
+
+test "stitches lean as they will in the band" {
+  expect sample().contains(`translate(59 177) rotate(50)" fill="#000000"`)
+  expect sample().contains(`translate(59 111) rotate(-50)" fill="#0000ff"`)
+}
+
+test "the twist is shown for each row" {
+  for row, twist in [1, 2, 3, 2] {
+    expect sample().contains(label(118, 166 - 22 * row, "{twist}").text())
+  }
+}
+
+expect twist_color(0, 8) == "hsl(208,80%,100%)"
+expect twist_color(8, 8) == "hsl(28,80%,62%)"
+expect twist_color(-4, 8) == "hsl(208,80%,81%)"
+
+test "a yarn's name can't add markup" { expect sample().contains("&lt;script&gt; &amp; co") }
