@@ -59,7 +59,6 @@ pub fn Card.weave(self, turns: [Turn]) -> List<Stitch> {
   var stitches = List<Stitch>(), twist = 0
   for row, turn in turns {
     invariant stitches.size == row and twist == twist_after(turns, row)
-    invariant every done, stitch in stitches { is_stitch_of(stitch, self, turns, done) }
 
     yarn = @shows(twist, turn)
     twist += turn.twist

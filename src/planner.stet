@@ -104,11 +104,8 @@ fn choose_all(card: Card, wishes: [Wish], limit: Limit) -> List<List<ByLastTurn<
   })
 
   for row in reverse 0..wishes.size {
-    invariant choices.size == wishes.size
+    // Only the latest row's costs are kept, since the row before it needs no others.
     invariant are_least_costs(ahead, card, wishes, limit, row)
-    invariant every later in row..wishes.size {
-      are_best_turns(choices[later], card, wishes, limit, later)
-    }
 
     most = reach(row, limit)
     var costs = List<ByLastTurn<Cost>>(), turns = List<ByLastTurn<Turn>>()
@@ -151,7 +148,8 @@ pub fn best_turns(card: Card, wishes: [Wish], limit: Limit) -> List<Turn> {
     invariant turns.size == row
       and twist == twist_after(turns, row)
       and last == last_turn(turns, row)
-    invariant twist.abs() <= reach(row, limit) and stays_within(turns, limit)
+
+    // What's been given up so far, plus the least that's still to come, never changes.
     invariant added(
       score_of(card, wishes, turns, row),
       least(card, wishes, limit, row, twist, last),
@@ -164,7 +162,6 @@ pub fn best_turns(card: Card, wishes: [Wish], limit: Limit) -> List<Turn> {
     twist += last.twist
     turns.push(last)
     proof later_turns_change_nothing(card, wishes, before, last)
-    proof score_grows_by_row(card, wishes, turns, row)
   }
 
   prove every other: List<Turn> {

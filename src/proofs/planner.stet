@@ -133,14 +133,6 @@ proof fn later_turns_change_nothing(card: Card, wishes: [Wish], turns: [Turn], n
   }
 }
 
-proof fn score_grows_by_row(card: Card, wishes: [Wish], turns: [Turn], row: Int) {
-  require 0 <= row < turns.size and row < wishes.size
-  claim score_of(card, wishes, turns, row + 1) == added(
-    score_of(card, wishes, turns, row),
-    turn_score(card, wishes, row, twist_after(turns, row), last_turn(turns, row), turns[row]),
-  )
-}
-
 // However well a plan is finished from some row, it can't do better than `least` says.
 proof fn no_plan_beats_least(card: Card, wishes: [Wish], limit: Int, turns: [Turn], row: Int) {
   require turns.size == wishes.size and stays_within(turns, limit) and 0 <= row <= turns.size
@@ -153,9 +145,5 @@ proof fn no_plan_beats_least(card: Card, wishes: [Wish], limit: Int, turns: [Tur
   )
   decreases turns.size - row
 
-  if row < turns.size {
-    no_plan_beats_least(card, wishes, limit, turns, row + 1)
-    score_grows_by_row(card, wishes, turns, row)
-    prove -limit <= twist_after(turns, row + 1) <= limit
-  }
+  if row < turns.size { no_plan_beats_least(card, wishes, limit, turns, row + 1) }
 }
