@@ -1,6 +1,5 @@
 // A slow model of a real card for the tests to compare with. It moves threads from corner to
 // corner, and calls none of the program's functions.
-import arrays
 import ./cards { Card, Slant, Threading, Turn, Wish, Yarn }
 
 pub data Woven { yarn: Yarn, is_rising: Bool, twist: Int }
@@ -53,7 +52,8 @@ pub data SmallCard { threading: Threading, holes: [FewYarns; 4] }
 pub data SmallWish { yarn: FewYarns?, slant: Slant? }
 
 pub fn SmallCard.card(self) -> Card {
-  Card { threading: @threading, holes: arrays.map(@holes, yarn => yarn.symbol) }
+  [a, b, c, d] = @holes
+  Card { threading: @threading, holes: [a.symbol, b.symbol, c.symbol, d.symbol] }
 }
 
 pub fn SmallWish.wish(self) -> Wish { Wish { yarn: @yarn.map(yarn => yarn.symbol), slant: @slant } }
