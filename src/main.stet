@@ -12,6 +12,10 @@ import ./designs { Design }
 import ./planner { Limit }
 import ./text_chart
 
+// Nothing is saved until the design has been read without a mistake, and only `save` changes files.
+claim before save(_, _, _) { designs.parse returned _ }
+claim never uses files except [files.read, save]
+
 // Plans the turns of four-holed weaving cards that draw a motif within a limit on twist.
 data Options {
   design: cli.File,     // the colors, threading and motif
@@ -45,6 +49,8 @@ fn read_design(path: Path, name: Str) -> Design {
 
 data Output { name: Text, contents: Text }
 
+fn Output.path_in(self, folder: Path) -> Path { "{folder}/{@name}" }
+
 fn outputs_for(band: Band) -> List<Output> {
   [
     Output { name: "band.svg", contents: band_picture.draw(band) },
@@ -55,8 +61,15 @@ fn outputs_for(band: Band) -> List<Output> {
 }
 
 fn save(outputs: [Output], folder: Path, design: Path) {
-  for output in outputs {
-    if io.is_same_file(design, "{folder}/{output.name}") {
+  claim before io.save(path, _, _) { io.is_same_file(design, path) returned false }
+  claim never uses files except [files.read, io.make_folders, io.save]
+
+  for at, output in outputs {
+    invariant every checked in outputs[..at] {
+      io.is_same_file(design, checked.path_in(folder)) returned false
+    }
+
+    if io.is_same_file(design, output.path_in(folder)) {
       fail Failure {
         exit_code: bad_command,
         message: "saving {output.name} would overwrite the design",
@@ -65,7 +78,7 @@ fn save(outputs: [Output], folder: Path, design: Path) {
   }
 
   io.make_folders(folder)
-  for output in outputs { io.save("{folder}/{output.name}", output.contents) }
+  for output in outputs { io.save(output.path_in(folder), output.contents) }
 }
 
 fn run(options: Options) {

@@ -101,11 +101,15 @@ test "a wrong command is refused" with scenarios {
   })
 }
 
-test "the design is never overwritten" with scenarios {
+const file_names = ["band.svg", "chart.svg", "chart.txt", "compromises.txt"]
+
+test "the design is never overwritten, and nothing is saved if it would be" with scenarios {
+  name = file_names[each(0..4)]
   with_tool(() => {
-    write_file("chart.txt", arrow)
-    expect run_command("chart.txt .") == refusal(2, "saving chart.txt would overwrite the design")
-    expect read_file("chart.txt") == arrow
+    write_file(name, arrow)
+    expect run_command("{name} .") == refusal(2, "saving {name} would overwrite the design")
+    expect read_file(name) == arrow
+    expect file_names.all(other => other == name or read_file(other) is none)
   })
 }
 
