@@ -1,7 +1,9 @@
 // These tests run the real main on a simulated machine.
 import server/scenarios { CommandResult, read_file, run_command, write_file }
-import ./cards { Turn }
-import ./loom { FewYarns, SmallCard, best_of_every_plan, score_by_hand, weave_by_hand, wishes_of }
+import ./cards { Card, Turn }
+import ./loom { best_of_every_plan, score_by_hand, weave_by_hand }
+import ./readers { PicturedStitch, read_band_picture, read_text_chart }
+import ./samples { Sample, SampleDye, SmallDesign, dye_of, random_sample, sample_of_size }
 
 const arrow = """
   color . ivory
@@ -121,48 +123,38 @@ test "a folder that can't be made is reported" with scenarios {
   })
 }
 
-// A generated design of three cards. Its motif is listed from the bottom up.
-data SmallDesign { cards: [SmallCard; 3], motif: FewLines, repeats: FewRepeats, limit: SmallLimit }
-
-type FewLines = List<[FewYarns?; 3]> where 1 <= it.size <= 4
-type FewRepeats = Int where 1 <= it <= 2
-type SmallLimit = Int where 1 <= it <= 5
-
-table hex_of(yarn: Char) -> Str {
-  'a'  => "#ff0000"
-  'b'  => "#00ff00"
-  else => "#0000ff"
-}
-
-fn symbol_of(cell: FewYarns?) -> Text { "{cell?.symbol else '?'}" }
-
-fn SmallDesign.file(self) -> Text {
-  var lines = FewYarns.all.map(yarn => "color {yarn.symbol} {hex_of(yarn.symbol)} dye")
-  for hole, name in ["A", "B", "C", "D"] {
-    lines.push("{name} {@cards.map(card => card.holes[hole].name).join("")}")
-  }
-
-  lines.push("threading {@cards.map(card => card.threading.name.upper_ascii()).join("")}")
-  lines.push("motif")
-  for line in @motif.reversed() { lines.push(line.map(symbol_of).join("")) }
-  lines.join("\n")
+fn run_on(sample: Sample) -> CommandResult {
+  write_file("design", sample.file())
+  ran = run_command("design out -l {sample.limit} -r {sample.repeats}")
+  expect ran.exit_code == 0
+  ran
 }
 
 fn saved(name: Str) -> Text { read_file("out/{name}") else panic("{name} wasn't saved") }
 
-fn turns_in_chart(card: Int) -> List<Turn> {
-  saved("chart.txt").lines().filter(line => line.starts_with("Row ")).map(line => {
-    if line.words().list()[2 + card].starts_with("F") { Turn.forward } else { Turn.backward }
+fn stitches_by_hand(card: Card, turns: [Turn]) -> List<PicturedStitch> {
+  weave_by_hand(card, turns).map(woven => {
+    PicturedStitch { fill: dye_of(woven.yarn).hex, is_rising: woven.is_rising }
   })
 }
 
-// Returns the fill of a stitch in the band's picture, and whether its shape rises to the right.
-fn stitch_in_picture(picture: Str, card: Int, rows_from_top: Int) -> (Text, Bool) {
-  place = "x=\"{42 + 14 * card}\" y=\"{93 + 18 * rows_from_top}\""
-  use = picture.lines().first_where(line => line.contains(place)) else panic("a stitch is missing")
-  attributes = use.split('"').list()
-  shape = picture.cut_text("<g id=\"{attributes[1][1..]}\">").1 else panic("a shape is missing")
-  (attributes[7], shape.cut_text("</g>").0.contains("l8,-9"))
+// Threads the cards and turns them by chart.txt alone.
+fn check_text_chart(sample: Sample) {
+  chart = read_text_chart(saved("chart.txt"))
+  expect chart.key == SampleDye.all.map(dye => (dye.symbol, copy dye.name))
+  expect chart.columns.map(column => column.card) == sample.cards
+  expect chart.columns.map(column => stitches_by_hand(column.card, column.turns))
+    == read_band_picture(saved("band.svg"))
+
+  for column in chart.columns {
+    turns = column.turns
+    expect turns.size == sample.rows()
+    expect column.stars
+      == List.filled_by(turns.size, row => row > 0 and turns[row] != turns[row - 1])
+    twists = weave_by_hand(column.card, turns).map(woven => woven.twist)
+    expect column.most == twists.map(twist => twist.abs()).max() and column.most <= sample.limit
+    expect column.at_end == twists.last()
+  }
 }
 
 fn wrong_colors_listed(card: Int) -> List<Text> {
@@ -174,29 +166,49 @@ fn wrong_colors_listed(card: Int) -> List<Text> {
 test "weaving by the chart gives the best band, as pictured and with the listed wrong colors" (
   design: SmallDesign,
 ) with scenarios {
+  sample = design.sample()
   with_tool(() => {
-    write_file("design", design.file())
-    expect run_command("design out -l {design.limit} -r {design.repeats}").exit_code == 0
-    picture = saved("band.svg")
-    for at, small_card in design.cards {
-      card = small_card.card()
-      wishes =
-        wishes_of(design.motif.map(line => symbol_of(line[at])).join("").repeat(design.repeats))
-      turns = turns_in_chart(at)
-      expect turns.size == wishes.size
-      score = score_by_hand(card, wishes, turns, design.limit)
-      expect score is not none and score == best_of_every_plan(card, wishes, design.limit)
+    _ = run_on(sample)
+    check_text_chart(sample)
+    for at, column in read_text_chart(saved("chart.txt")).columns {
+      wishes = sample.wishes()[at]
+      score = score_by_hand(column.card, wishes, column.turns, sample.limit)
+      expect score is not none and score == best_of_every_plan(column.card, wishes, sample.limit)
 
       var wrong_colors = List<Text>()
-      for row, woven in weave_by_hand(card, turns) {
-        (fill, is_rising) = stitch_in_picture(picture, at, turns.size - 1 - row)
-        expect fill == hex_of(woven.yarn) and is_rising == woven.is_rising
+      for row, woven in weave_by_hand(column.card, column.turns) {
         if wishes[row].yarn is some(wanted) and wanted != woven.yarn {
-          wrong_colors.push("  Row {row + 1}: {woven.yarn} (dye) in place of {wanted} (dye)")
+          shown = "{woven.yarn} ({dye_of(woven.yarn).name})"
+          wrong_colors.push("  Row {row + 1}: {shown} in place of {wanted} ({dye_of(wanted).name})")
         }
       }
 
       expect wrong_colors_listed(at) == wrong_colors
     }
+  })
+}
+
+test "weaving by chart.txt alone gives the pictured band" (seed: u32) with scenarios {
+  sample = random_sample(seed)
+  with_tool(() => {
+    _ = run_on(sample)
+    check_text_chart(sample)
+  })
+}
+
+test "the files are right for a band of over 100 cards" with scenarios {
+  sample = sample_of_size(cards: 101, lines: 3, repeats: 1, limit: 2)
+  with_tool(() => {
+    _ = run_on(sample)
+    check_text_chart(sample)
+  })
+}
+
+test "the files are right for a band of over 100 rows, with a twist of over 100" with scenarios {
+  sample = sample_of_size(cards: 4, lines: 4, repeats: 28, limit: 110)
+  with_tool(() => {
+    _ = run_on(sample)
+    expect read_text_chart(saved("chart.txt")).columns.any(column => column.most > 100)
+    check_text_chart(sample)
   })
 }
