@@ -2,7 +2,9 @@
 import server/scenarios { CommandResult, read_file, run_command, write_file }
 import ./cards { Card, Turn }
 import ./loom { best_of_every_plan, score_by_hand, weave_by_hand }
-import ./readers { PicturedStitch, read_band_picture, read_text_chart }
+import ./readers {
+  KeyEntry, PicturedStitch, read_band_picture, read_chart_picture, read_text_chart,
+}
 import ./samples { Sample, SampleDye, SmallDesign, dye_of, random_sample, sample_of_size }
 
 const arrow = """
@@ -157,6 +159,34 @@ fn check_text_chart(sample: Sample) {
   }
 }
 
+// Threads the cards and turns them by chart.svg alone.
+fn check_chart_picture(sample: Sample) {
+  chart = read_chart_picture(saved("chart.svg"))
+  expect chart.notes == [
+    "Weave from the bottom up. Turn white cells forward and gray ones backward.",
+    "A pink frame marks a wrong color.",
+    "Twist is in quarter turns, with a limit of {sample.limit} either way.",
+  ]
+
+  expect chart.key
+    == SampleDye.all.map(dye => KeyEntry { yarn: dye.symbol, name: dye.name, fill: dye.hex })
+  expect chart.columns.map(column => column.card) == sample.cards
+  pictured = read_band_picture(saved("band.svg"))
+  text_chart = read_text_chart(saved("chart.txt"))
+  wishes = sample.wishes()
+  for at, column in chart.columns {
+    turns = column.cells.map(cell => cell.turn)
+    expect stitches_by_hand(column.card, turns) == pictured[at]
+    expect column.cells.map(cell => cell.stitch) == pictured[at]
+    expect turns == text_chart.columns[at].turns
+    for row, woven in weave_by_hand(column.card, turns) {
+      cell = column.cells[row]
+      expect cell.twist == woven.twist and cell.twist.abs() <= sample.limit
+      expect cell.is_framed == (wishes[at][row].yarn is some(wanted) and wanted != woven.yarn)
+    }
+  }
+}
+
 fn wrong_colors_listed(card: Int) -> List<Text> {
   sections = saved("compromises.txt").split_text("\n\n").map(section => copy section)
   section = sections.first_where(text => text.starts_with("Card {card + 1}:")) else return []
@@ -196,11 +226,20 @@ test "weaving by chart.txt alone gives the pictured band" (seed: u32) with scena
   })
 }
 
+test "weaving by chart.svg alone gives the pictured band" (seed: u32) with scenarios {
+  sample = random_sample(seed)
+  with_tool(() => {
+    _ = run_on(sample)
+    check_chart_picture(sample)
+  })
+}
+
 test "the files are right for a band of over 100 cards" with scenarios {
   sample = sample_of_size(cards: 101, lines: 3, repeats: 1, limit: 2)
   with_tool(() => {
     _ = run_on(sample)
     check_text_chart(sample)
+    check_chart_picture(sample)
   })
 }
 
@@ -210,5 +249,6 @@ test "the files are right for a band of over 100 rows, with a twist of over 100"
     _ = run_on(sample)
     expect read_text_chart(saved("chart.txt")).columns.any(column => column.most > 100)
     check_text_chart(sample)
+    check_chart_picture(sample)
   })
 }

@@ -114,3 +114,143 @@ pub fn read_band_picture(svg: Str) -> List<List<PicturedStitch>> {
   expect placed.all(((x, y, _)) => 0 <= x < width and 0 <= y < height)
   columns.map(column => column.map(stitch => stitch.2))
 }
+
+data Words { x: Int, y: Int, text: Text }
+data Square { x: Int, y: Int, size: Int, fill: Text }
+data Oval { x: Int, y: Int, stitch: PicturedStitch }
+
+fn Square.covers(self, x: Int, y: Int) -> Bool { @x <= x < @x + @size and @y <= y < @y + @size }
+
+// What's drawn in chart.svg. A label is centered in its cell, and a caption isn't.
+data Drawing {
+  labels: List<Words> = [],
+  captions: List<Words> = [],
+  squares: List<Square> = [],
+  frames: List<Square> = [],
+  ovals: List<Oval> = [],
+}
+
+fn drawing_of(svg: Str) -> Drawing {
+  elements = elements_of(svg)
+  page = (elements[0].number("width"), elements[0].number("height"))
+  expect elements[0].get("viewBox") == "0 0 {page.0} {page.1}"
+  var drawing = Drawing {}
+  for element in elements {
+    if element.name == "text" {
+      text = element.text.replace("&lt;", "<")
+      words = Words { x: element.number("x"), y: element.number("y"), text }
+      expect 0 < words.x < page.0 and 0 < words.y < page.1
+      is_label = element.attributes.contains(`text-anchor="middle"`)
+      if is_label { drawing.labels.push(words) } else { drawing.captions.push(words) }
+    } else if element.name == "rect" and element.attributes.contains(" x=") {
+      square = Square {
+        x: element.number("x"),
+        y: element.number("y"),
+        size: element.number("width"),
+        fill: element.get("fill"),
+      }
+
+      expect square.x + square.size <= page.0 and square.y + square.size <= page.1
+      if square.fill == "none" {
+        expect element.get("stroke") == "#e0007a"
+        drawing.frames.push(square)
+      } else {
+        drawing.squares.push(square)
+      }
+    } else if element.name == "ellipse" {
+      // The transform is "translate(X Y) rotate(ANGLE)", and a positive angle is clockwise.
+      parts = element.get("transform").split_in(transform_marks).list()
+      angle = number_of(parts[5])
+      expect 0 < angle.abs() < 90
+      stitch = PicturedStitch { fill: element.get("fill"), is_rising: angle < 0 }
+      drawing.ovals.push(Oval { x: number_of(parts[1]), y: number_of(parts[2]), stitch })
+    }
+  }
+
+  drawing
+}
+
+const transform_marks = ascii_set("() ")
+
+fn the_only<T: Copy>(found: [T]) -> T {
+  [item] = found else panic("expected exactly one thing in this place")
+  item
+}
+
+fn Drawing.label(self, text: Str) -> Words { the_only(@labels.filter(label => label.text == text)) }
+
+fn Drawing.square_at(self, x: Int, y: Int) -> Square {
+  the_only(@squares.filter(square => square.covers(x, y)))
+}
+
+// Returns labels that were found in order, once they're seen to count up from 1.
+fn numbered(take labels: List<Words>) -> List<Words> {
+  expect labels.map(label => label.text) == List.filled_by(labels.size, at => "{at + 1}")
+  labels
+}
+
+pub data PictureCell { turn: Turn, stitch: PicturedStitch, is_framed: Bool, twist: Int }
+pub data PictureColumn { card: Card, cells: List<PictureCell> }
+pub data KeyEntry { yarn: Yarn, name: Text, fill: Text }
+
+// The notes are the lines of prose, from the top down.
+pub data ChartPicture { key: List<KeyEntry>, columns: List<PictureColumn>, notes: List<Text> }
+
+fn Drawing.cell(self, turn_x: Int, twist_x: Int, y: Int) -> PictureCell {
+  square = @square_at(turn_x, y)
+  PictureCell {
+    turn: match square.fill {
+      "#fff" => :forward
+      "#bbb" => :backward
+      else => panic("a turn is neither white nor gray")
+    },
+    stitch: the_only(@ovals.filter(oval => square.covers(oval.x, oval.y))).stitch,
+    is_framed: @frames.any(frame => frame.covers(turn_x, y)),
+    twist: number_of(the_only(@labels.filter(label => label.x == twist_x and label.y == y)).text),
+  }
+}
+
+fn Drawing.card(self, x: Int, key: [KeyEntry]) -> Card {
+  holes = ["A", "B", "C", "D"].map(hole => {
+    fill = @square_at(x, @label(hole).y).fill
+    the_only(key.filter(entry => entry.fill == fill)).yarn
+  })
+
+  foot = @label("D").y
+  letter = the_only(@labels.filter(label => label.x == x and label.y > foot)).text
+  Card { threading: threading_of(letter), holes: [holes[0], holes[1], holes[2], holes[3]] }
+}
+
+pub fn read_chart_picture(svg: Str) -> ChartPicture {
+  drawing = drawing_of(svg)
+  turns_x = the_only(drawing.captions.filter(caption => caption.text == "Turns")).x
+  twist_x = the_only(drawing.captions.filter(caption => caption.text == "Twist")).x
+
+  // A caption belongs to the key if there's a swatch on its left.
+  var key = List<KeyEntry>(), notes = List<Text>()
+  for caption in drawing.captions.sorted_by(caption => caption.y) {
+    if drawing.squares.first_where(square => square.covers(turns_x, caption.y)) is some(swatch) {
+      (yarn, name) = key_entry(caption.text)
+      key.push(KeyEntry { yarn, name, fill: swatch.fill })
+    } else if caption.text != "Turns" and caption.text != "Twist" {
+      notes.push(caption.text)
+    }
+  }
+
+  // Rows are numbered upward beside each panel, and cards from the left below it.
+  hole_a = drawing.label("A")
+  numbers =
+    drawing.labels.filter(label => label.y < hole_a.y).sorted_by(label => (label.x, -label.y))
+  rows = numbered(numbers.filter(label => label.x == hole_a.x))
+  cards = numbered(numbers.filter(label => label.y > rows[0].y and label.x < twist_x))
+  twist_cards = numbered(numbers.filter(label => label.y > rows[0].y and label.x > twist_x))
+  twist_rows = numbered(numbers.filter(label => cards[cards.size - 1].x < label.x < twist_x))
+  expect twist_rows.map(row => row.y) == rows.map(row => row.y) and twist_cards.size == cards.size
+
+  columns = List.filled_by(cards.size, at => PictureColumn {
+    card: drawing.card(cards[at].x, key),
+    cells: rows.map(row => drawing.cell(cards[at].x, twist_cards[at].x, row.y)),
+  })
+
+  ChartPicture { key, columns, notes }
+}
