@@ -14,7 +14,7 @@ of totals, and saves four files in the folder, replacing any from an earlier run
 | File | What it has |
 |-|-|
 | band.svg | The band as it will look |
-| chart.svg | The turning chart, to be read from the bottom up, with each card's twist beside it |
+| chart.svg | The turning chart, to be read from the bottom up, with each card's twist beside it, and how to set up the cards |
 | chart.txt | The same turns as text, from row 1 down, and how to set up the cards |
 | compromises.txt | Each wrong color and rough slant, and what a card could do with no twist limit |
 

@@ -10,6 +10,14 @@ const top = 100
 const panel_gap = 48
 const min_width = 560
 
+// Books disagree on all of this, so a weaver who has only this chart can't be left to assume it.
+const setup_notes = [
+  "Card 1 is on your left. Start with A at the top nearest you, B below it,",
+  "and D at the top farthest from you.",
+  "In a forward turn, the top edge moves away from you.",
+  "An S card turned forward makes a stitch that leans like /.",
+]
+
 // Where the parts of the chart go.
 data Layout { cards: Int, rows: Int }
 
@@ -96,6 +104,12 @@ pub fn draw(band: Band) -> Text {
     parts.push(square(left, y, fill_of(band, yarn)))
     parts.push(caption(left + cell + 8, y + 15, "{yarn}  {dye.name}"))
     y += cell
+  }
+
+  y += cell / 2
+  for note in setup_notes {
+    y += 18
+    parts.push(caption(left, y, note))
   }
 
   width = max(layout.twist_x(layout.cards) + cell, min_width)

@@ -166,6 +166,10 @@ fn check_chart_picture(sample: Sample) {
     "Weave from the bottom up. Turn white cells forward and gray ones backward.",
     "A pink frame marks a wrong color.",
     "Twist is in quarter turns, with a limit of {sample.limit} either way.",
+    "Card 1 is on your left. Start with A at the top nearest you, B below it,",
+    "and D at the top farthest from you.",
+    "In a forward turn, the top edge moves away from you.",
+    "An S card turned forward makes a stitch that leans like /.",
   ]
 
   expect chart.key
