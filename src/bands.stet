@@ -1,9 +1,9 @@
 // Plans a whole band. Everything that the command writes is drawn from the Band that this returns.
 import ./cards { Card, Stitch, Turn, Wish, Yarn }
 import ./designs { Design, Dye }
-import ./motifs { follows_motif }
+import ./motifs
 import ./planner { Limit }
-import ./rules { is_best_plan, is_rough, is_stitch_of, is_wrong, twist_after }
+import ./rules { follows_motif, is_best_plan, is_rough, is_stitch_of, is_wrong, twist_after }
 
 // One card's part of the band.
 pub type Cord {

@@ -63,6 +63,34 @@ pub fn wishes_of(text: Str) -> List<Wish> {
   text.char_list().map(symbol => Wish { yarn: if symbol == '?' { none } else { symbol } })
 }
 
+// Returns each card's wishes for a drawing whose lines are listed from the bottom up. It finds the
+// outline in each square of four stitches, and gives a vote to each stitch that the outline passes.
+pub fn wishes_by_hand(drawing: [List<Yarn?>]) -> List<List<Wish>> {
+  var votes = Map<(Int, Int), Int>()
+  for row in 1..drawing.size {
+    for card in 1..drawing[row].size {
+      rising = [(row - 1, card - 1), (row, card)]
+      falling = [(row, card - 1), (row - 1, card)]
+      for (along, across, vote) in [(rising, falling, 1), (falling, rising, -1)] {
+        inner = along.map(((r, c)) => drawing[r][c])
+        outer = across.map(((r, c)) => drawing[r][c])
+        if inner.has(none) or outer.has(none) { continue }
+        if inner[0] != inner[1] or outer[0] == outer[1] { continue }
+        for side in 0..2 {
+          votes.get_or_insert(along[side], 0) += vote
+          if outer[side] != inner[0] { votes.get_or_insert(across[side], 0) += vote }
+        }
+      }
+    }
+  }
+
+  List.filled_by(drawing[0].size, card => List.filled_by(drawing.size, row => {
+    lead = votes.get((row, card)) else 0
+    slant: Slant? = if lead > 0 { :rising } else if lead < 0 { :falling } else { none }
+    Wish { yarn: drawing[row][card], slant }
+  }))
+}
+
 // Counts a plan's wrong colors, reversals and rough slants, or returns none if it passes the limit.
 pub fn score_by_hand(card: Card, wishes: [Wish], turns: [Turn], limit: Int) -> (Int, Int, Int)? {
   var wrong = 0, reversals = 0, rough = 0

@@ -2,6 +2,7 @@
 // has a diagonal edge.
 import ./cards { Slant, Wish, Yarn }
 import ./designs { Motif }
+import ./rules { drawn_yarn, follows_motif, lean_in_square, wished_slant }
 
 // The motif repeated along a band. A band grows away from the weaver, so row 0 is the motif's
 // bottom line.
@@ -35,6 +36,8 @@ fn Strip.outline(self, row: Int, card: Int, up: Int, right: Int) -> Slant? {
 
 // Returns the slant that most of the outlines around a stitch have.
 fn Strip.slant(self, row: Int, card: Int) -> Slant? {
+  claim result == wished_slant(@motif, @rows, row, card)
+
   var lead = 0
   for (up, right) in [(1, 1), (1, -1), (-1, 1), (-1, -1)] {
     if @outline(row, card, up, right) is some(slant) {
@@ -45,18 +48,52 @@ fn Strip.slant(self, row: Int, card: Int) -> Slant? {
   if lead > 0 { :rising } else if lead < 0 { :falling } else { none }
 }
 
-// The wishes are those of this card's column of the motif, from the bottom up, and over again.
-pub spec fn follows_motif(wishes: [Wish], motif: Motif, card: Int) -> Bool {
-  motif.size > 0 and every row, wish in wishes {
-    line = motif[motif.size - 1 - row % motif.size]
-    0 <= card < line.size and wish.yarn == line[card]
-  }
-}
-
 pub fn wishes_for(motif: Motif, card: Int, rows: Size) -> List<Wish> {
   require motif.size > 0 and motif.all(line => 0 <= card < line.size)
   claim result.size == rows and follows_motif(result, motif, card)
 
   strip = Strip { motif, rows }
   List.filled_by(rows, row => Wish { yarn: strip.yarn(row, card), slant: strip.slant(row, card) })
+}
+
+// A plain area, a straight edge or a ? cell never has a stitch called rough.
+pub proof fn only_diagonals_ask_for_slants(motif: Motif, rows: Int, row: Int, card: Int) {
+  claim if drawn_yarn(motif, rows, row, card) is none {
+    wished_slant(motif, rows, row, card) is none
+  }
+
+  claim if every r in row - 1..=row + 1 {
+    every c in card - 1..=card + 1 {
+      drawn_yarn(motif, rows, r, c) == drawn_yarn(motif, rows, row, c)
+    }
+  } {
+    wished_slant(motif, rows, row, card) is none
+  }
+
+  claim if every r in row - 1..=row + 1 {
+    every c in card - 1..=card + 1 {
+      drawn_yarn(motif, rows, r, c) == drawn_yarn(motif, rows, r, card)
+    }
+  } {
+    wished_slant(motif, rows, row, card) is none
+  }
+}
+
+// In diagonal stripes, no stitch is asked to lean across them, and one at an edge leans along it.
+// `step` is how many cards a stripe moves to the right in each row.
+pub proof fn stripes_are_followed(motif: Motif, rows: Int, row: Int, card: Int, step: Int) {
+  require step == 1 or step == -1
+  require every r in row - 1..=row + 1 {
+    every c in card - 1..=card + 1 {
+      yarn = drawn_yarn(motif, rows, r, c)
+      yarn is not none and yarn == drawn_yarn(motif, rows, row, c - step * (r - row))
+    }
+  }
+
+  spec along = if step == 1 { Slant.rising } else { Slant.falling }
+  claim wished_slant(motif, rows, row, card) is none
+    or wished_slant(motif, rows, row, card) == along
+  claim if drawn_yarn(motif, rows, row, card - 1) != drawn_yarn(motif, rows, row, card + 1) {
+    wished_slant(motif, rows, row, card) == along
+  }
 }

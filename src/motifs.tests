@@ -1,4 +1,5 @@
 import ./loom { FewYarns, wishes_of }
+import ./samples { random_sample }
 
 fn motif_of(lines: Str) -> Motif {
   lines.split(' ').map(line => wishes_of(line).map(wish => wish.yarn))
@@ -58,5 +59,12 @@ test "a mirrored motif asks for mirrored slants" (
       expect (wish.slant == :rising) == (opposite[row].slant == :falling)
       expect (wish.slant == :falling) == (opposite[row].slant == :rising)
     }
+  }
+}
+
+test "the wishes are those that are found by hand" (seed: u32) {
+  sample = random_sample(seed)
+  for card, wishes in sample.wishes() {
+    expect wishes_for(sample.motif.reversed(), card, sample.rows()) == wishes
   }
 }

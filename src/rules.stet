@@ -1,6 +1,7 @@
-// What the claims mean by twist, a wrong color, a reversal and a best plan. These definitions are
-// only for proofs, and call none of the code that they judge.
-import ./cards { Card, Stitch, Threading, Turn, Wish, Yarn }
+// What the claims mean by twist, a wrong color, a reversal, a best plan and a wished slant. These
+// definitions are only for proofs, and call none of the code that they judge.
+import ./cards { Card, Slant, Stitch, Threading, Turn, Wish, Yarn }
+import ./designs { Motif }
 
 // The forward turns less the backward turns in the first `rows` rows.
 pub spec fn twist_after(turns: [Turn], rows: Int) -> Int {
@@ -71,5 +72,58 @@ pub spec fn is_best_plan(turns: [Turn], card: Card, wishes: [Wish], limit: Int) 
     if other.size == rows and stays_within(other, limit) {
       is_no_worse(score_of(card, wishes, turns, rows), score_of(card, wishes, other, rows))
     }
+  }
+}
+
+// What's drawn at a stitch when the motif is repeated for `rows` rows, from its bottom line up.
+// That's none for a ? cell, and off the band.
+pub spec fn drawn_yarn(motif: Motif, rows: Int, row: Int, card: Int) -> Yarn? {
+  if motif.size == 0 or row < 0 or row >= rows { return none }
+  line = motif[motif.size - 1 - row % motif.size]
+  if 0 <= card < line.size { line[card] } else { none }
+}
+
+// A square of four stitches has an outline if just one of its diagonals is of one yarn. That passes
+// the stitches of the diagonal, and those beside it that have another yarn. This is 1 if a rising
+// outline passes the stitch at `row` and `card`, -1 if a falling one does, and otherwise 0.
+pub spec fn lean_in_square(
+  motif: Motif,
+  rows: Int,
+  row: Int,
+  card: Int,
+  bottom: Int,
+  left: Int,
+) -> Int {
+  lower_left = drawn_yarn(motif, rows, bottom, left) else return 0
+  lower_right = drawn_yarn(motif, rows, bottom, left + 1) else return 0
+  upper_left = drawn_yarn(motif, rows, bottom + 1, left) else return 0
+  upper_right = drawn_yarn(motif, rows, bottom + 1, left + 1) else return 0
+  here = drawn_yarn(motif, rows, row, card)
+  is_on_rising = row - bottom == card - left
+  if lower_left == upper_right and upper_left != lower_right {
+    if is_on_rising or here != lower_left { 1 } else { 0 }
+  } else if upper_left == lower_right and lower_left != upper_right {
+    if not is_on_rising or here != upper_left { -1 } else { 0 }
+  } else {
+    0
+  }
+}
+
+// The slant of most of the outlines in the four squares that a stitch is part of.
+pub spec fn wished_slant(motif: Motif, rows: Int, row: Int, card: Int) -> Slant? {
+  lean = lean_in_square(motif, rows, row, card, row, card)
+    + lean_in_square(motif, rows, row, card, row, card - 1)
+    + lean_in_square(motif, rows, row, card, row - 1, card)
+    + lean_in_square(motif, rows, row, card, row - 1, card - 1)
+  if lean == 0 { none } else if lean > 0 { :rising } else { :falling }
+}
+
+// The wishes are those of this card's column of the motif, from the bottom up, and over again.
+pub spec fn follows_motif(wishes: [Wish], motif: Motif, card: Int) -> Bool {
+  motif.size > 0 and every row, wish in wishes {
+    line = motif[motif.size - 1 - row % motif.size]
+    0 <= card < line.size
+      and wish.yarn == line[card]
+      and wish.slant == wished_slant(motif, wishes.size, row, card)
   }
 }

@@ -1,7 +1,7 @@
 // Designs for the tests that run the whole command.
 import random
 import ./cards { Card, Threading, Wish, Yarn }
-import ./loom { FewYarns, SmallCard }
+import ./loom { FewYarns, SmallCard, wishes_by_hand }
 
 // The motif is listed from the bottom up.
 pub data Sample { cards: List<Card>, motif: List<List<Yarn?>>, repeats: Int, limit: Int }
@@ -35,9 +35,7 @@ pub fn Sample.file(self) -> Text {
 
 // Returns the wishes for each card.
 pub fn Sample.wishes(self) -> List<List<Wish>> {
-  List.filled_by(@cards.size, card => {
-    List.filled_by(@rows(), row => Wish { yarn: @motif[row % @motif.size][card] })
-  })
+  wishes_by_hand(List.filled_by(@rows(), row => @motif[row % @motif.size]))
 }
 
 // A design that's small enough to try every plan for.
