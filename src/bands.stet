@@ -3,14 +3,17 @@ import ./cards { Card, Stitch, Turn, Wish, Yarn }
 import ./designs { Design, Dye }
 import ./motifs
 import ./planner { Limit }
-import ./rules { follows_motif, is_best_plan, is_rough, is_stitch_of, is_wrong, twist_after }
+import ./rules {
+  Score, follows_motif, is_best_plan, is_rough, is_stitch_of, is_wrong, reverses, score_of,
+  twist_after,
+}
 
 // One card's part of the band.
 pub type Cord {
   pub readonly card: Card,
   pub readonly wishes: List<Wish>,
   pub readonly limit: Limit,
-  turns: List<Turn>,
+  pub readonly turns: List<Turn>,
   pub readonly stitches: List<Stitch>,
 }
   claim is_best_plan(@turns, @card, @wishes, @limit)
@@ -24,7 +27,13 @@ pub fn Cord.new(card: Card, take wishes: List<Wish>, limit: Limit) -> Cord {
   Cord { card, stitches: card.weave(turns), wishes, limit, turns }
 }
 
+// What the plan gives up, which is what it's proved to keep least.
+pub spec fn Cord.score(self) -> Score { score_of(@card, @wishes, @turns, @turns.size) }
+
 pub fn Cord.is_reversal(self, row: Int) -> Bool {
+  require 0 <= row < @stitches.size
+  claim result == reverses(@turns, row)
+
   row > 0 and @stitches[row].turn != @stitches[row - 1].turn
 }
 
@@ -43,9 +52,19 @@ pub fn Cord.has_rough_slant(self, row: Int) -> Bool {
 }
 
 // The most twist that the card ever has, in either direction.
-pub fn Cord.peak_twist(self) -> Int { @stitches.map(stitch => stitch.twist.abs()).max() else 0 }
+pub fn Cord.peak_twist(self) -> Int {
+  claim every rows in 0..=@turns.size { twist_after(@turns, rows).abs() <= result }
+  claim any rows in 0..=@turns.size { twist_after(@turns, rows).abs() == result }
+  claim result <= @limit
 
-pub fn Cord.final_twist(self) -> Int { @stitches.last()?.twist else 0 }
+  @stitches.map(stitch => stitch.twist.abs()).max() else 0
+}
+
+pub fn Cord.final_twist(self) -> Int {
+  claim result == @turns.count_of(:forward) - @turns.count_of(:backward)
+
+  @stitches.last()?.twist else 0
+}
 
 pub data Band { dyes: Map<Yarn, Dye>, cords: List<Cord>, rows: Size, limit: Limit }
 

@@ -1,7 +1,8 @@
 // Lists where a band falls short of its motif, and what the twist limit has cost.
 import ./bands { Band, Cord }
 import ./cards { Yarn }
-import ./planner { Cost }
+import ./planner { Cost, scored }
+import ./rules { Score, score_of }
 
 // Rows count from 0 here, and from 1 in what's written.
 data CardCompromises {
@@ -21,13 +22,36 @@ fn find_in(cord: Cord) -> CardCompromises {
       == (cord.wishes[row].yarn is some(yarn) and yarn != cord.stitches[row].yarn)
   }
 
-  rows = List.filled_by(cord.stitches.size, row => row)
-  CardCompromises {
-    wrong_rows: rows.filter(row => cord.has_wrong_color(row)),
-    rough_rows: rows.filter(row => cord.has_rough_slant(row)),
-    reversals: rows.count(row => cord.is_reversal(row)),
-    without_limit: planner.cost_without_limit(cord.card, cord.wishes),
+  claim every row in 0..cord.stitches.size {
+    result.rough_rows.has(row)
+      == (cord.wishes[row].slant is some(slant) and slant != cord.stitches[row].slant)
   }
+
+  // The figures that are reported are the ones that the plan was ranked by.
+  claim scored(result.cost()) == cord.score()
+
+  var wrong_rows = List<Int>(), rough_rows = List<Int>(), reversals = 0
+  for row in 0..cord.stitches.size {
+    invariant Score { wrong_colors: wrong_rows.size, reversals, rough_slants: rough_rows.size }
+      == score_of(cord.card, cord.wishes, cord.turns, row)
+
+    if cord.has_wrong_color(row) { wrong_rows.push(row) }
+    if cord.has_rough_slant(row) { rough_rows.push(row) }
+    if cord.is_reversal(row) { reversals += 1 }
+  }
+
+  without_limit = planner.cost_without_limit(cord.card, cord.wishes)
+  CardCompromises { wrong_rows, rough_rows, reversals, without_limit }
+}
+
+fn total_cost(band: Band) -> Cost {
+  claim result.wrong_colors == band.cords.sum(cord => cord.score().wrong_colors)
+  claim result.reversals == band.cords.sum(cord => cord.score().reversals)
+  claim result.rough_slants == band.cords.sum(cord => cord.score().rough_slants)
+
+  var total = Cost {}
+  for cord in band.cords { total = total.plus(find_in(cord).cost()) }
+  total
 }
 
 fn describe_cost(cost: Cost) -> Text {
@@ -65,10 +89,8 @@ fn CardCompromises.lines(self, band: Band, cord: Cord) -> List<Text> {
 }
 
 pub fn summary(band: Band) -> Text {
-  var total = Cost {}
-  for cord in band.cords { total = total.plus(find_in(cord).cost()) }
   size = "{band.cords.size.with_noun("card", "cards")}, {band.rows.with_noun("row", "rows")}"
-  "{size}: {describe_cost(total)}."
+  "{size}: {describe_cost(total_cost(band))}."
 }
 
 pub fn write(band: Band) -> Text {

@@ -19,6 +19,14 @@ pub data Cost { wrong_colors: Int = 0, reversals: Int = 0, rough_slants: Int = 0
 
 Cost is Ordered
 
+pub spec fn scored(cost: Cost) -> Score {
+  Score {
+    wrong_colors: cost.wrong_colors,
+    reversals: cost.reversals,
+    rough_slants: cost.rough_slants,
+  }
+}
+
 pub fn Cost.plus(self, other: Cost) -> Cost {
   Cost {
     wrong_colors: @wrong_colors + other.wrong_colors,

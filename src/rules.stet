@@ -42,6 +42,10 @@ pub spec fn is_rough(card: Card, wish: Wish, turn: Turn) -> Bool {
   wish.slant is some(slant) and (slant == :rising) != rises(card, turn)
 }
 
+pub spec fn reverses(turns: [Turn], row: Int) -> Bool {
+  0 < row < turns.size and turns[row] != turns[row - 1]
+}
+
 pub spec data Score { wrong_colors: Int, reversals: Int, rough_slants: Int }
 
 // Counts what's given up in the first `rows` rows.
@@ -53,7 +57,7 @@ pub spec fn score_of(card: Card, wishes: [Wish], turns: [Turn], rows: Int) -> Sc
   row = rows - 1
   var score = score_of(card, wishes, turns, row)
   if is_wrong(card, wishes[row], twist_after(turns, row), turns[row]) { score.wrong_colors += 1 }
-  if row > 0 and turns[row] != turns[row - 1] { score.reversals += 1 }
+  if reverses(turns, row) { score.reversals += 1 }
   if is_rough(card, wishes[row], turns[row]) { score.rough_slants += 1 }
   score
 }

@@ -1,6 +1,7 @@
 // The turning chart as plain text, in the order that it's needed at the loom.
 import ./bands { Band, Cord }
 import ./cards { hole_names }
+import ./rules { reverses }
 
 // A label, and a cell for each card.
 data TableLine { label: Text, cells: List<Text> }
@@ -11,6 +12,13 @@ fn table_line(label: Str, band: Band, cell: fn(Cord) -> Text) -> TableLine {
 
 // Every cell but a reversal ends with a space, so that the star hangs outside its column.
 fn turn_cell(cord: Cord, row: Int) -> Text {
+  claim result == match (cord.turns[row], reverses(cord.turns, row)) {
+    (:forward, false) => "F "
+    (:forward, true) => "F*"
+    (:backward, false) => "B "
+    (:backward, true) => "B*"
+  }
+
   "{cord.stitches[row].turn.letter}{if cord.is_reversal(row) { "*" } else { " " }}"
 }
 

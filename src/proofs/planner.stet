@@ -2,14 +2,6 @@
 // exactly `least`, and no plan within the limit scores less than that.
 part of planner
 
-spec fn scored(cost: Cost) -> Score {
-  Score {
-    wrong_colors: cost.wrong_colors,
-    reversals: cost.reversals,
-    rough_slants: cost.rough_slants,
-  }
-}
-
 spec fn added(a: Score, b: Score) -> Score {
   Score {
     wrong_colors: a.wrong_colors + b.wrong_colors,
