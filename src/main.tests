@@ -1,6 +1,6 @@
 // These tests run the real main on a simulated machine.
 import server/scenarios { CommandResult, read_file, run_command, write_file }
-import ./cards { Card, Turn }
+import ./cards { Card, Turn, Wish }
 import ./loom { best_of_every_plan, score_by_hand, weave_by_hand }
 import ./readers {
   KeyEntry, PicturedStitch, read_band_picture, read_chart_picture, read_text_chart,
@@ -78,6 +78,14 @@ test "the compromises are saved, and summed up on the screen" with scenarios {
     saved = read_file("out/compromises.txt") else panic("nothing was saved")
     expect saved.starts_with(ran.stdout)
       and saved.contains("Row 2: . (ivory) in place of # (madder red).")
+  })
+}
+
+test "the motif is woven once, under a limit of 16, unless the command says otherwise"
+    with scenarios {
+  with_tool(() => {
+    expect run_command("arrow out").stdout.starts_with("3 cards, 4 rows: ")
+    expect saved("chart.txt").contains("with a limit of 16 either way")
   })
 }
 
@@ -191,35 +199,81 @@ fn check_chart_picture(sample: Sample) {
   }
 }
 
-fn wrong_colors_listed(card: Int) -> List<Text> {
-  sections = saved("compromises.txt").split_text("\n\n").map(section => copy section)
-  section = sections.first_where(text => text.starts_with("Card {card + 1}:")) else return []
-  section.lines().filter(line => line.starts_with("  Row ")).map(line => line.cut_last(')').0 + ")")
+fn counted(number: Int, noun: Str) -> Text {
+  "{number.with_commas()} {noun}{if number == 1 { "" } else { "s" }}"
 }
 
-test "weaving by the chart gives the best band, as pictured and with the listed wrong colors" (
+fn figures(score: (Int, Int, Int)) -> Text {
+  (wrong, reversals, rough) = score
+  [
+    counted(wrong, "wrong color"),
+    counted(reversals, "reversal"),
+    counted(rough, "rough slant"),
+  ].join(", ")
+}
+
+fn faults_by_hand(card: Card, wishes: [Wish], turns: [Turn]) -> Text {
+  var lines = "", rough_rows = List<Text>()
+  for row, woven in weave_by_hand(card, turns) {
+    if wishes[row].yarn is some(wanted) and wanted != woven.yarn {
+      shown = "{woven.yarn} ({dye_of(woven.yarn).name})"
+      cause = if card.holes.has(wanted) { "" } else { ", which isn't on this card" }
+      lines.add("  Row {row + 1}: {shown} in place of {wanted} ({dye_of(wanted).name}){cause}.\n")
+    }
+
+    if wishes[row].slant is some(slant) and (slant == :rising) != woven.is_rising {
+      rough_rows.push("{row + 1}")
+    }
+  }
+
+  if rough_rows.is_empty() { return lines }
+  noun = if rough_rows.size == 1 { "row" } else { "rows" }
+  "{lines}  Leans against the outline in {noun} {rough_rows.join(", ")}.\n"
+}
+
+// Weaves by chart.txt, and expects all that's printed and all of compromises.txt to describe that.
+fn check_compromises(sample: Sample, ran: CommandResult) {
+  wishes = sample.wishes()
+  var total = (0, 0, 0), sections = ""
+  for at, column in read_text_chart(saved("chart.txt")).columns {
+    score = score_by_hand(column.card, wishes[at], column.turns, sample.limit)
+      else panic("a card passes the limit")
+    total = (total.0 + score.0, total.1 + score.1, total.2 + score.2)
+    var lines = faults_by_hand(column.card, wishes[at], column.turns)
+
+    // These bands are too long to try every plan for. planner.tests does that for this function.
+    cost = planner.cost_without_limit(column.card, wishes[at])
+    unlimited = (cost.wrong_colors, cost.reversals, cost.rough_slants)
+    expect unlimited <= score
+    if unlimited != score { lines.add("  With no twist limit: {figures(unlimited)}.\n") }
+    if lines != "" { sections.add("\nCard {at + 1}: {figures(score)}.\n{lines}") }
+  }
+
+  size = "{counted(sample.cards.size, "card")}, {counted(sample.rows(), "row")}"
+  expect ran == CommandResult { stdout: "{size}: {figures(total)}.\n" }
+  if sections == "" { sections = "\nThere are no compromises.\n" }
+  expect saved("compromises.txt") == ran.stdout + sections
+}
+
+test "weaving by the chart gives the best band, as pictured and with the listed compromises" (
   design: SmallDesign,
 ) with scenarios {
   sample = design.sample()
   with_tool(() => {
-    _ = run_on(sample)
+    check_compromises(sample, run_on(sample))
     check_text_chart(sample)
     for at, column in read_text_chart(saved("chart.txt")).columns {
       wishes = sample.wishes()[at]
       score = score_by_hand(column.card, wishes, column.turns, sample.limit)
       expect score is not none and score == best_of_every_plan(column.card, wishes, sample.limit)
-
-      var wrong_colors = List<Text>()
-      for row, woven in weave_by_hand(column.card, column.turns) {
-        if wishes[row].yarn is some(wanted) and wanted != woven.yarn {
-          shown = "{woven.yarn} ({dye_of(woven.yarn).name})"
-          wrong_colors.push("  Row {row + 1}: {shown} in place of {wanted} ({dye_of(wanted).name})")
-        }
-      }
-
-      expect wrong_colors_listed(at) == wrong_colors
     }
   })
+}
+
+test "the compromises and the totals are those of the band that's woven" (seed: u32)
+    with scenarios {
+  sample = random_sample(seed)
+  with_tool(() => check_compromises(sample, run_on(sample)))
 }
 
 test "weaving by chart.txt alone gives the pictured band" (seed: u32) with scenarios {
@@ -241,7 +295,7 @@ test "weaving by chart.svg alone gives the pictured band" (seed: u32) with scena
 test "the files are right for a band of over 100 cards" with scenarios {
   sample = sample_of_size(cards: 101, lines: 3, repeats: 1, limit: 2)
   with_tool(() => {
-    _ = run_on(sample)
+    check_compromises(sample, run_on(sample))
     check_text_chart(sample)
     check_chart_picture(sample)
   })
@@ -250,7 +304,7 @@ test "the files are right for a band of over 100 cards" with scenarios {
 test "the files are right for a band of over 100 rows, with a twist of over 100" with scenarios {
   sample = sample_of_size(cards: 4, lines: 4, repeats: 28, limit: 110)
   with_tool(() => {
-    _ = run_on(sample)
+    check_compromises(sample, run_on(sample))
     expect read_text_chart(saved("chart.txt")).columns.any(column => column.most > 100)
     check_text_chart(sample)
     check_chart_picture(sample)
