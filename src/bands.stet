@@ -5,7 +5,7 @@ import ./motifs
 import ./planner { Limit }
 import ./rules {
   Score, follows_motif, is_best_plan, is_rough, is_stitch_of, is_wrong, reverses, score_of,
-  twist_after,
+  twist_after, unwinds_at_ties,
 }
 
 // One card's part of the band.
@@ -17,6 +17,7 @@ pub type Cord {
   pub readonly stitches: List<Stitch>,
 }
   claim is_best_plan(@turns, @card, @wishes, @limit)
+  claim unwinds_at_ties(@turns, @card, @wishes, @limit)
   claim @stitches.size == @turns.size
   claim every row, stitch in @stitches { is_stitch_of(stitch, @card, @turns, row) }
 

@@ -104,17 +104,31 @@ pub fn score_by_hand(card: Card, wishes: [Wish], turns: [Turn], limit: Int) -> (
   (wrong, reversals, rough)
 }
 
-pub fn best_of_every_plan(card: Card, wishes: [Wish], limit: Int) -> (Int, Int, Int)? {
-  var scores = List<(Int, Int, Int)>()
-  for bits in 0..(1 << wishes.size) {
-    turns = List.filled_by(wishes.size, row => if ((bits >> row) & 1) == 0 {
-      Turn.forward
-    } else {
-      Turn.backward
-    })
+fn every_plan(rows: Int) -> List<List<Turn>> {
+  List.filled_by(1 << rows, bits => {
+    List.filled_by(rows, row => if ((bits >> row) & 1) == 0 { Turn.forward } else { Turn.backward })
+  })
+}
 
-    if score_by_hand(card, wishes, turns, limit) is some(score) { scores.push(score) }
+pub fn best_of_every_plan(card: Card, wishes: [Wish], limit: Int) -> (Int, Int, Int)? {
+  every_plan(wishes.size)
+    .filter_map(turns => score_by_hand(card, wishes, turns, limit))
+    .sorted()
+    .first()
+}
+
+// Lists all the best plans, and goes up the rows keeping those that unwind, wherever some do.
+pub fn plan_by_hand(card: Card, wishes: [Wish], limit: Int) -> List<Turn> {
+  best = best_of_every_plan(card, wishes, limit)
+  var plans =
+    every_plan(wishes.size).filter(turns => score_by_hand(card, wishes, turns, limit) == best)
+  for row in 0..wishes.size {
+    twist = weave_by_hand(card, plans[0][..row]).last()?.twist else 0
+    preferred = if twist > 0 { Turn.backward } else { Turn.forward }
+    if plans.any(turns => turns[row] == preferred) {
+      plans.retain(turns => turns[row] == preferred)
+    }
   }
 
-  scores.sorted().first()
+  plans[0]
 }

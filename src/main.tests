@@ -1,7 +1,7 @@
 // These tests run the real main on a simulated machine.
 import server/scenarios { CommandResult, read_file, run_command, write_file }
 import ./cards { Card, Turn, Wish }
-import ./loom { best_of_every_plan, score_by_hand, weave_by_hand }
+import ./loom { best_of_every_plan, plan_by_hand, score_by_hand, weave_by_hand }
 import ./readers {
   KeyEntry, PicturedStitch, read_band_picture, read_chart_picture, read_text_chart,
 }
@@ -266,6 +266,7 @@ test "weaving by the chart gives the best band, as pictured and with the listed 
       wishes = sample.wishes()[at]
       score = score_by_hand(column.card, wishes, column.turns, sample.limit)
       expect score is not none and score == best_of_every_plan(column.card, wishes, sample.limit)
+      expect column.turns == plan_by_hand(column.card, wishes, sample.limit)
     }
   })
 }

@@ -8,6 +8,7 @@ part proofs/planner
 import ./cards { Card, Turn, Wish, slant_of }
 import ./rules {
   Score, is_best_plan, is_no_worse, is_rough, is_wrong, score_of, stays_within, twist_after,
+  is_tie_at, reverses, unwinding_turn, unwinds_at_ties,
 }
 
 // The most quarter turns of twist that a card may build up in either direction. No card could move
@@ -142,6 +143,7 @@ fn choose_all(card: Card, wishes: [Wish], limit: Limit) -> List<List<ByLastTurn<
 
 pub fn best_turns(card: Card, wishes: [Wish], limit: Limit) -> List<Turn> {
   claim is_best_plan(result, card, wishes, limit)
+  claim unwinds_at_ties(result, card, wishes, limit)
 
   // However good a run of turns in one direction would look, the card is never overwound by it.
   claim every rows in 0..=result.size {
@@ -163,6 +165,8 @@ pub fn best_turns(card: Card, wishes: [Wish], limit: Limit) -> List<Turn> {
       least(card, wishes, limit, row, twist, last),
     ) == least(card, wishes, limit, 0, 0, :forward)
 
+    invariant takes_best_turns(turns, card, wishes, limit)
+
     spec before = turns
     turn = choices[row][twist + reach(row, limit)].after(last)
     prove is_best_turn(card, wishes, limit, row, twist, last, turn)
@@ -181,6 +185,16 @@ pub fn best_turns(card: Card, wishes: [Wish], limit: Limit) -> List<Turn> {
     }
   } by {
     no_plan_beats_least(card, wishes, limit, other, 0)
+  }
+
+  prove every other: List<Turn> {
+    every row, turn in turns {
+      if is_tie_at(turns, other, row, card, wishes, limit) {
+        turn == unwinding_turn(twist_after(turns, row))
+      }
+    }
+  } by {
+    tie_is_unwound(card, wishes, limit, turns, other, row)
   }
 
   turns

@@ -1,4 +1,6 @@
-import ./loom { SmallCard, SmallWish, best_of_every_plan, card_of, score_by_hand, wishes_of }
+import ./loom {
+  SmallCard, SmallWish, best_of_every_plan, card_of, plan_by_hand, score_by_hand, wishes_of,
+}
 
 fn planned(card: Str, motif: Str, limit: Limit) -> Text {
   best_turns(card_of(card), wishes_of(motif), limit).map(turn => turn.letter).join("")
@@ -34,6 +36,14 @@ test "no reversal is spent on a slant" {
   expect best_turns(card_of("Saaaa"), wishes, 4) == [:forward, :forward]
 }
 
+test "where two turns tie, the card unwinds, or turns forward if it has no twist" {
+  expect planned("Saaaa", "a", 4) == "F"
+
+  // The limit forces one reversal, which could come after the second, third or fourth row.
+  expect planned("Saaaa", "aaaaaaa", 4) == "FFBBBBB"
+  expect planned("Sabcd", "d??????", 4) == "BBFFFFF"
+}
+
 type FewWishes = List<SmallWish> where it.size <= 9
 type SmallLimit = Int where 1 <= it <= 10
 
@@ -49,6 +59,27 @@ test "the plan is as good as the best of all possible plans" (
   score = score_by_hand(card, wishes, turns, limit)
   expect score is not none
   expect score == best_of_every_plan(card, wishes, limit)
+}
+
+test "of all the best plans, it's the one that unwinds at each tie" (
+  small_card: SmallCard,
+  small_wishes: FewWishes,
+  limit: SmallLimit,
+) {
+  card = small_card.card()
+  wishes = small_wishes.map(small => small.wish())
+  expect best_turns(card, wishes, limit) == plan_by_hand(card, wishes, limit)
+}
+
+// Ties at a twist are rare unless the limit is tight and the motif asks for little.
+test "every small motif of one color and ? cells has its ties settled by unwinding" {
+  card = card_of(each("Saaaa", "Saabb", "Sbbba"))
+  for bits in 0..64 {
+    wishes = wishes_of(bits.to_radix(2, 6).replace("0", "?").replace("1", "a"))
+    for limit in 1..=4 {
+      expect best_turns(card, wishes, limit) == plan_by_hand(card, wishes, limit)
+    }
+  }
 }
 
 test "the cost with no limit is that of the best of all possible plans" (

@@ -79,6 +79,41 @@ pub spec fn is_best_plan(turns: [Turn], card: Card, wishes: [Wish], limit: Int) 
   }
 }
 
+// The turn that unwinds a card, or forward if it has no twist.
+pub spec fn unwinding_turn(twist: Int) -> Turn {
+  if twist > 0 { :backward } else { :forward }
+}
+
+// `other` is within the limit and just as good, and `row` is the first in which the two differ.
+pub spec fn is_tie_at(
+  turns: [Turn],
+  other: [Turn],
+  row: Int,
+  card: Card,
+  wishes: [Wish],
+  limit: Int,
+) -> Bool {
+  rows = wishes.size
+  turns.size == rows
+    and other.size == rows
+    and 0 <= row < rows
+    and other[..row] == turns[..row]
+    and other[row] != turns[row]
+    and stays_within(other, limit)
+    and score_of(card, wishes, other, rows) == score_of(card, wishes, turns, rows)
+}
+
+// Wherever the other turn would have led to as good a plan, this one takes the unwinding turn.
+pub spec fn unwinds_at_ties(turns: [Turn], card: Card, wishes: [Wish], limit: Int) -> Bool {
+  every other: List<Turn> {
+    every row, turn in turns {
+      if is_tie_at(turns, other, row, card, wishes, limit) {
+        turn == unwinding_turn(twist_after(turns, row))
+      }
+    }
+  }
+}
+
 // What's drawn at a stitch when the motif is repeated for `rows` rows, from its bottom line up.
 // That's none for a ? cell, and off the band.
 pub spec fn drawn_yarn(motif: Motif, rows: Int, row: Int, card: Int) -> Yarn? {

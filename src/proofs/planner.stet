@@ -50,7 +50,7 @@ spec fn least(card: Card, wishes: [Wish], limit: Int, row: Int, twist: Int, last
   if twist <= -limit or is_no_worse(forward, backward) { forward } else { backward }
 }
 
-spec fn is_best_turn(
+spec fn leads_to_least(
   card: Card,
   wishes: [Wish],
   limit: Int,
@@ -65,6 +65,27 @@ spec fn is_best_turn(
       turn_score(card, wishes, row, twist, last, turn),
       least(card, wishes, limit, row + 1, next, turn),
     )
+}
+
+// The turn leads to the least score, and is the unwinding one if that does too.
+spec fn is_best_turn(
+  card: Card,
+  wishes: [Wish],
+  limit: Int,
+  row: Int,
+  twist: Int,
+  last: Turn,
+  turn: Turn,
+) -> Bool {
+  unwinding = unwinding_turn(twist)
+  leads_to_least(card, wishes, limit, row, twist, last, turn)
+    and (turn == unwinding or not leads_to_least(card, wishes, limit, row, twist, last, unwinding))
+}
+
+spec fn takes_best_turns(turns: [Turn], card: Card, wishes: [Wish], limit: Int) -> Bool {
+  every row, turn in turns {
+    is_best_turn(card, wishes, limit, row, twist_after(turns, row), last_turn(turns, row), turn)
+  }
 }
 
 spec fn is_least_entry(
@@ -138,4 +159,55 @@ proof fn no_plan_beats_least(card: Card, wishes: [Wish], limit: Int, turns: [Tur
   decreases turns.size - row
 
   if row < turns.size { no_plan_beats_least(card, wishes, limit, turns, row + 1) }
+}
+
+proof fn best_turns_score_least(card: Card, wishes: [Wish], limit: Int, turns: [Turn], row: Int) {
+  require turns.size == wishes.size and 0 <= row <= turns.size
+  require takes_best_turns(turns, card, wishes, limit)
+  claim added(
+    score_of(card, wishes, turns, row),
+    least(card, wishes, limit, row, twist_after(turns, row), last_turn(turns, row)),
+  ) == score_of(card, wishes, turns, turns.size)
+  decreases turns.size - row
+
+  if row < turns.size { best_turns_score_least(card, wishes, limit, turns, row + 1) }
+}
+
+proof fn same_start(card: Card, wishes: [Wish], turns: [Turn], other: [Turn], rows: Int) {
+  require 0 <= rows <= turns.size and rows <= other.size and turns[..rows] == other[..rows]
+  claim twist_after(turns, rows) == twist_after(other, rows)
+  claim last_turn(turns, rows) == last_turn(other, rows)
+  claim score_of(card, wishes, turns, rows) == score_of(card, wishes, other, rows)
+
+  if rows > 0 { same_start(card, wishes, turns, other, rows - 1) }
+}
+
+// If another plan branches off and does as well, its turn there leads to the least score too.
+proof fn tie_is_unwound(
+  card: Card,
+  wishes: [Wish],
+  limit: Int,
+  turns: [Turn],
+  other: [Turn],
+  row: Int,
+) {
+  require takes_best_turns(turns, card, wishes, limit)
+  claim if is_tie_at(turns, other, row, card, wishes, limit) {
+    turns[row] == unwinding_turn(twist_after(turns, row))
+  }
+
+  if is_tie_at(turns, other, row, card, wishes, limit) {
+    same_start(card, wishes, turns, other, row)
+    best_turns_score_least(card, wishes, limit, turns, row)
+    no_plan_beats_least(card, wishes, limit, other, row + 1)
+    prove leads_to_least(
+      card,
+      wishes,
+      limit,
+      row,
+      twist_after(turns, row),
+      last_turn(turns, row),
+      other[row],
+    )
+  }
 }
