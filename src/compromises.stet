@@ -2,7 +2,7 @@
 import ./bands { Band, Cord }
 import ./cards { Yarn }
 import ./planner { Cost, scored }
-import ./rules { Score, score_of }
+import ./rules { Score, is_best_without_limit, score_of }
 
 // Rows count from 0 here, and from 1 in what's written.
 data CardCompromises {
@@ -29,6 +29,7 @@ fn find_in(cord: Cord) -> CardCompromises {
 
   // The figures that are reported are the ones that the plan was ranked by.
   claim scored(result.cost()) == cord.score()
+  claim is_best_without_limit(scored(result.without_limit), cord.card, cord.wishes)
 
   var wrong_rows = List<Int>(), rough_rows = List<Int>(), reversals = 0
   for row in 0..cord.stitches.size {

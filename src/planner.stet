@@ -7,8 +7,8 @@ part proofs/planner
 
 import ./cards { Card, Turn, Wish, slant_of }
 import ./rules {
-  Score, is_best_plan, is_no_worse, is_rough, is_wrong, score_of, stays_within, twist_after,
-  is_tie_at, reverses, unwinding_turn, unwinds_at_ties,
+  Score, is_best_plan, is_best_without_limit, is_no_worse, is_rough, is_wrong, score_of,
+  stays_within, twist_after, is_tie_at, unwinding_turn, unwinds_at_ties,
 }
 
 // The most quarter turns of twist that a card may build up in either direction. No card could move
@@ -203,12 +203,26 @@ pub fn best_turns(card: Card, wishes: [Wish], limit: Limit) -> List<Turn> {
 // Returns what the best plan would cost if twist didn't matter. A card then has only four states,
 // so this is much quicker than planning under a huge limit.
 pub fn cost_without_limit(card: Card, wishes: [Wish]) -> Cost {
+  claim is_best_without_limit(scored(result), card, wishes)
+
   var ahead = List.filled(4, ByLastTurn { forward: Cost {}, backward: Cost {} })
   for row in reverse 0..wishes.size {
+    invariant are_unlimited_costs(ahead, card, wishes, row)
+
     ahead = List.filled_by(4, position => ByLastTurn {
       forward: least_without_limit(card, wishes, ahead, row, position, :forward),
       backward: least_without_limit(card, wishes, ahead, row, position, :backward),
     })
+  }
+
+  prove scored(ahead[0].forward) == least(card, wishes, wishes.size + 1, 0, 0, :forward)
+  prove every turns: List<Turn> {
+    if is_best_plan(turns, card, wishes, wishes.size + 1) {
+      score_of(card, wishes, turns, wishes.size)
+        == least(card, wishes, wishes.size + 1, 0, 0, :forward)
+    }
+  } by {
+    best_plan_scores_least(card, wishes, wishes.size + 1, turns)
   }
 
   ahead[0].forward
@@ -222,6 +236,14 @@ fn least_without_limit(
   position: Int,
   last: Turn,
 ) -> Cost {
+  proved require 0 <= row < wishes.size and 0 <= position < 4
+  proved require are_unlimited_costs(ahead, card, wishes, row + 1)
+  claim every twist in -row..=row {
+    if twist.floor_mod(4) == position {
+      scored(result) == least(card, wishes, wishes.size + 1, row, twist, last)
+    }
+  }
+
   min(
     turn_cost(card, wishes, row, position, last, :forward).plus(ahead[(position + 1) % 4].forward),
     turn_cost(card, wishes, row, position, last, :backward)

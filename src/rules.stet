@@ -79,6 +79,15 @@ pub spec fn is_best_plan(turns: [Turn], card: Card, wishes: [Wish], limit: Int) 
   }
 }
 
+// The score is that of the best plans under a limit that the band is too short to reach.
+pub spec fn is_best_without_limit(score: Score, card: Card, wishes: [Wish]) -> Bool {
+  every turns: List<Turn> {
+    if is_best_plan(turns, card, wishes, wishes.size + 1) {
+      score == score_of(card, wishes, turns, wishes.size)
+    }
+  }
+}
+
 // The turn that unwinds a card, or forward if it has no twist.
 pub spec fn unwinding_turn(twist: Int) -> Turn {
   if twist > 0 { :backward } else { :forward }

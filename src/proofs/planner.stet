@@ -211,3 +211,67 @@ proof fn tie_is_unwound(
     )
   }
 }
+
+// Under a limit that's out of reach, twists that differ by whole turns have the same least score.
+spec fn are_unlimited_costs(
+  costs: [ByLastTurn<Cost>],
+  card: Card,
+  wishes: [Wish],
+  row: Int,
+) -> Bool {
+  costs.size == 4 and every twist in -row..=row {
+    is_least_entry(costs[twist.floor_mod(4)], card, wishes, wishes.size + 1, row, twist)
+  }
+}
+
+// The first rows of a plan that scores `least`.
+spec fn least_plan(card: Card, wishes: [Wish], limit: Int, rows: Int) -> [Turn] {
+  claim result.size == max(rows, 0)
+
+  if rows <= 0 { return [] }
+  row = rows - 1
+  before = least_plan(card, wishes, limit, row)
+  is_forward = leads_to_least(
+    card,
+    wishes,
+    limit,
+    row,
+    twist_after(before, row),
+    last_turn(before, row),
+    :forward,
+  )
+  before + [if is_forward { Turn.forward } else { Turn.backward }]
+}
+
+proof fn least_is_reached(card: Card, wishes: [Wish], limit: Int, rows: Int) {
+  require limit >= 1 and 0 <= rows <= wishes.size
+
+  spec turns = least_plan(card, wishes, limit, rows)
+  claim stays_within(turns, limit)
+  claim added(
+    score_of(card, wishes, turns, rows),
+    least(card, wishes, limit, rows, twist_after(turns, rows), last_turn(turns, rows)),
+  ) == least(card, wishes, limit, 0, 0, :forward)
+
+  if rows > 0 {
+    least_is_reached(card, wishes, limit, rows - 1)
+    later_turns_change_nothing(
+      card,
+      wishes,
+      least_plan(card, wishes, limit, rows - 1),
+      turns[rows - 1],
+    )
+  }
+}
+
+proof fn best_plan_scores_least(card: Card, wishes: [Wish], limit: Int, turns: List<Turn>) {
+  require limit >= 1
+  claim if is_best_plan(turns, card, wishes, limit) {
+    score_of(card, wishes, turns, wishes.size) == least(card, wishes, limit, 0, 0, :forward)
+  }
+
+  if is_best_plan(turns, card, wishes, limit) {
+    least_is_reached(card, wishes, limit, wishes.size)
+    no_plan_beats_least(card, wishes, limit, turns, 0)
+  }
+}
