@@ -1,4 +1,6 @@
+import sim
 import ./loom { card_of }
+import ./samples { random_sample }
 
 const sample = """
   // Two cards
@@ -74,4 +76,32 @@ test "a damaged design is refused, or is still whole" (position: u16, inserted: 
   design = parse(text) catch _ { return }
   expect design.motif.size > 0 and design.motif.all(line => line.size == design.cards.size)
   expect design.cards.all(card => card.holes.all(yarn => design.dyes.has(yarn)))
+}
+
+test "a design is read as it was written" (seed: u32) {
+  written = random_sample(seed)
+  design = parse(written.file())
+  expect design.cards == written.cards and design.motif == written.motif.reversed()
+}
+
+type Slip = unknown_symbol | extra_symbol | missing_symbol
+
+test "a slip in any hole's line or motif line is pointed out on that line" (seed: u32, slip: Slip) {
+  written = random_sample(seed)
+  lines = written.file().lines().map(line => copy line)
+  for at, line in lines {
+    if line.starts_with("color ") or line.starts_with("threading ") or line == "motif" { continue }
+
+    // A motif line that loses its only symbol is just a blank line.
+    if slip == :missing_symbol and line.size == 1 { continue }
+    place = line.size - 1 - Sim.below(written.cards.size)
+    var damaged = copy lines
+    damaged[at] = match slip {
+      :unknown_symbol => "{line[..place]}x{line[place + 1..]}"
+      :extra_symbol => "{line[..place]}<{line[place..]}"
+      :missing_symbol => "{line[..place]}{line[place + 1..]}"
+    }
+
+    expect parse(damaged.join("\n")) fails Mistake { line: at + 1, .. }
+  }
 }

@@ -133,6 +133,24 @@ test "a folder that can't be made is reported" with scenarios {
   })
 }
 
+test "a file that can't be saved is reported, and no totals are printed" with scenarios {
+  name = file_names[each(0..4)]
+  with_tool(() => {
+    write_file("out/{name}/in the way", "")
+    failed = run_command("arrow out")
+    expect failed.exit_code == 3 and failed.stdout == "" and failed.stderr.contains(name)
+  })
+}
+
+test "a second run replaces all four files" with scenarios {
+  with_tool(() => {
+    expect run_command("arrow out --repeat 5").exit_code == 0
+    expect run_command("arrow out --limit 3").exit_code == 0
+    expect run_command("arrow fresh --limit 3").exit_code == 0
+    expect file_names.all(name => read_file("fresh/{name}") == saved(name))
+  })
+}
+
 fn run_on(sample: Sample) -> CommandResult {
   write_file("design", sample.file())
   ran = run_command("design out -l {sample.limit} -r {sample.repeats}")
