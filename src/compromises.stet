@@ -33,6 +33,7 @@ fn find_in(cord: Cord) -> CardCompromises {
 
   var wrong_rows = List<Int>(), rough_rows = List<Int>(), reversals = 0
   for row in 0..cord.stitches.size {
+    // What's been found so far is the score of the rows so far.
     invariant Score { wrong_colors: wrong_rows.size, reversals, rough_slants: rough_rows.size }
       == score_of(cord.card, cord.wishes, cord.turns, row)
 

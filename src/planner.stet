@@ -165,6 +165,7 @@ pub fn best_turns(card: Card, wishes: [Wish], limit: Limit) -> List<Turn> {
       least(card, wishes, limit, row, twist, last),
     ) == least(card, wishes, limit, 0, 0, :forward)
 
+    // Every tie so far has gone to the unwinding turn.
     invariant takes_best_turns(turns, card, wishes, limit)
 
     spec before = turns
@@ -207,6 +208,7 @@ pub fn cost_without_limit(card: Card, wishes: [Wish]) -> Cost {
 
   var ahead = List.filled(4, ByLastTurn { forward: Cost {}, backward: Cost {} })
   for row in reverse 0..wishes.size {
+    // A position's entry stands for every twist that leaves the card in that position.
     invariant are_unlimited_costs(ahead, card, wishes, row)
 
     ahead = List.filled_by(4, position => ByLastTurn {
@@ -215,7 +217,6 @@ pub fn cost_without_limit(card: Card, wishes: [Wish]) -> Cost {
     })
   }
 
-  prove scored(ahead[0].forward) == least(card, wishes, wishes.size + 1, 0, 0, :forward)
   prove every turns: List<Turn> {
     if is_best_plan(turns, card, wishes, wishes.size + 1) {
       score_of(card, wishes, turns, wishes.size)
