@@ -66,16 +66,37 @@ Proved, for any cards, motif and limit, whenever planning returns (src/rules.ste
 - Every card makes exactly one quarter turn in every row, and its twist never passes the limit.
 - No other plan within the limit has fewer wrong colors than a card's plan. None with as few has
   fewer reversals, and none that ties on both has fewer rough slants.
-- Each card is planned for its own column of the motif, and the stitches that are passed on to be
-  drawn are those that its turns make.
-- A stitch is picked for the list of wrong colors exactly when it differs from the motif.
+- Wherever the other turn would have led to just as good a plan, the card takes the turn that
+  unwinds it, or turns forward if it has no twist.
+- Each card is planned for its own column of the motif, and for the slants of the motif's outlines.
+  A `?` cell, or a stitch with only a plain area or straight stripes around it, asks for no slant.
+  One with only diagonal stripes around it is never asked to lean across them.
+- The stitches that are passed on to be drawn are those that a card's turns make.
+- A stitch is picked as a wrong color exactly when it differs from the motif, and as a rough slant
+  exactly when it leans against the slant that it was asked for.
+- A turn's cell for chart.txt has that turn's letter, and a star exactly when it's a reversal.
+- A card's counts of wrong colors, reversals and rough slants are the ones that its plan was ranked
+  by, and the totals are their sums. Its figures with no twist limit are those of the best plan
+  under a limit that it can't reach.
+- A card's "Most" is the largest twist that it has either way, and "At end" is its last.
+
+Those proofs start from a design that has been read, and stop at the stitches, cells and numbers.
+They don't cover where those are put in the files, or the words around them.
+
+Proved of the command:
+- It changes no file until a design has been read with no mistake found.
+- It saves a file only after the system has said that it isn't the file that's to be protected. That
+  this is your design is only tested, and another program could move files after the check.
 
 Only tested:
 - That the model of a card matches one whose threads are moved from corner to corner. Nobody has
   tried a chart on a real loom.
-- Reading a design, and finding which slants a motif's outlines ask for.
-- Writing the four files. A test weaves generated designs by their chart.txt, and compares that with
-  band.svg, with the listed wrong colors, and with the best of all possible plans. chart.svg, the
-  totals and the listed slants are tested by examples.
-- The figures for a card with no twist limit.
-- That the command doesn't crash, and never overwrites the design.
+- Reading the options and a design, and finding its mistakes.
+- Writing the four files. Tests thread and turn the model's cards by chart.txt alone, and by
+  chart.svg alone, going by each chart's own labels, and compare the result with band.svg and with
+  all of compromises.txt. They use generated designs of up to 12 cards and 32 rows, one of 101 cards
+  and one of 112 rows. Those of 3 cards and up to 8 rows are also compared with every possible plan.
+  A script checks the colors and reversals of 100 cards by 2,000 rows against chart.txt.
+- The outlines of the stitches in band.svg, and the shading of twist in chart.svg, by a few examples.
+  No test renders a picture, or looks at the fringes.
+- That the command doesn't crash, and reports a file that it couldn't save.
