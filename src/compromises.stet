@@ -37,6 +37,16 @@ fn find_in(cord: Cord) -> CardCompromises {
     invariant Score { wrong_colors: wrong_rows.size, reversals, rough_slants: rough_rows.size }
       == score_of(cord.card, cord.wishes, cord.turns, row)
 
+    // The prover can do without this, but only by a long search.
+    invariant every at in 0..cord.stitches.size {
+      wrong_rows.has(at) == (at < row and cord.has_wrong_color(at))
+    }
+
+    // The same goes for the slants.
+    invariant every at in 0..cord.stitches.size {
+      rough_rows.has(at) == (at < row and cord.has_rough_slant(at))
+    }
+
     if cord.has_wrong_color(row) { wrong_rows.push(row) }
     if cord.has_rough_slant(row) { rough_rows.push(row) }
     if cord.is_reversal(row) { reversals += 1 }
