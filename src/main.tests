@@ -1,5 +1,5 @@
 // These tests run the real main on a simulated machine.
-import server/scenarios { CommandResult, read_file, run_command, write_file }
+import server/scenarios { CommandResult, main_host, read_file, run_command, write_file }
 import ./cards { Card, Turn, Wish }
 import ./loom { best_of_every_plan, plan_by_hand, score_by_hand, weave_by_hand }
 import ./readers {
@@ -148,6 +148,21 @@ test "a second run replaces all four files" with scenarios {
     expect run_command("arrow out --limit 3").exit_code == 0
     expect run_command("arrow fresh --limit 3").exit_code == 0
     expect file_names.all(name => read_file("fresh/{name}") == saved(name))
+  })
+}
+
+// What the folder has of each of the four files.
+fn files_in(folder: Str) -> List<Text?> { file_names.map(name => read_file("{folder}/{name}")) }
+
+test "a run that finds no room for its chart leaves the earlier band as it was" with scenarios {
+  with_tool(() => {
+    expect run_command("arrow out").exit_code == 0
+    earlier = files_in("out")
+
+    // That's enough for band.svg, but not for chart.svg.
+    main_host().edit_disk(disk => { disk.max_file_size = 10_000 })
+    expect run_command("arrow out --repeat 5").exit_code == 3
+    expect files_in("out") == earlier
   })
 }
 
