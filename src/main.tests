@@ -166,6 +166,29 @@ test "a run that finds no room for its chart leaves the earlier band as it was" 
   })
 }
 
+// Some of the band's files may be missing, but there are none of any other band.
+fn has_only(found: [Text?], band: [Text?]) -> Bool {
+  List.filled_by(found.size, at => found[at] is none or found[at] == band[at]).all(fits => fits)
+}
+
+test "whatever fails, the folder never has files of two bands, and the next run mends it"
+    with scenarios {
+  with_tool(() => {
+    expect run_command("arrow out").exit_code == 0
+    expect run_command("arrow fresh --repeat 2").exit_code == 0
+    earlier = files_in("out")
+    later = files_in("fresh")
+
+    ran = simulate(() => run_command("arrow out --repeat 2"))
+
+    found = files_in("out")
+    expect has_only(found, earlier) or has_only(found, later)
+    if ran.exit_code == 0 { expect found == later }
+    expect run_command("arrow out --repeat 2").exit_code == 0
+    expect files_in("out") == later and read_file("arrow") == arrow
+  })
+}
+
 fn run_on(sample: Sample) -> CommandResult {
   write_file("design", sample.file())
   ran = run_command("design out -l {sample.limit} -r {sample.repeats}")
