@@ -11,7 +11,7 @@
 2. No card's twist ever passes my limit, in either direction, after any row.
 3. No other way of turning a card within the limit gets fewer colors wrong.
 4. Of the ways that get that few wrong, none reverses the card less often.
-5. If I turn my cards as the chart says, I get the band in the picture.
+5. If I turn my cards as the chart says, I get the band in the picture, even after a run that failed.
 6. Every stitch that differs from my motif is in the list of compromises, and no other is called wrong.
 7. A mistake in my design is pointed out and never guessed at, and my design file is never overwritten.
 
@@ -24,4 +24,5 @@
 - A design is refused if two symbols have the same color, or a color is at all transparent.
 - A card may be asked for a color that it doesn't carry. That's a compromise, and not a mistake in the design.
 - A card with no wrong colors or rough slants is in the list of compromises only if the limit cost it something, such as a reversal made just to unwind.
-- Nothing is saved if the design has a mistake, or if one of the four files would be the design itself.
+- Nothing is saved if the design has a mistake, or if one of the four files or its draft (such as `.chart.txt.draft`) would be the design itself.
+- If one of the four files is write-protected or a symbolic link, none of them is replaced.

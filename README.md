@@ -55,7 +55,11 @@ shows the same thread twice.
 ## Exit codes and size
 It exits with 0 when the files are saved, even if there are compromises, with 1 for a mistake in the
 design, and with 2 for a wrong command or a design that can't be read. It exits with 3 if a file
-couldn't be saved. After that, or if it's interrupted, the folder may mix old files with new ones.
+couldn't be saved.
+
+The old files stay until all four new ones have been written, as hidden drafts in the same folder.
+If the command fails or is interrupted after that, some files may be missing, but those that are
+there all belong to one band. Running it again mends the folder.
 
 A band of 100 cards and 2,000 rows takes under a second and about 400 MB of memory, or 4 seconds if
 the limit is too high to matter. Memory grows with the number of stitches, and nothing caps that. If
@@ -85,8 +89,10 @@ They don't cover where those are put in the files, or the words around them.
 
 Proved of the command:
 - It changes no file until a design has been read with no mistake found.
-- It saves a file only after the system has said that it isn't the file that's to be protected. That
-  this is your design is only tested, and another program could move files after the check.
+- It writes, removes or renames a file only after the system has said that it isn't the file that's
+  to be protected. That this is your design is only tested, and another program could move files
+  after the check.
+- No new file gets its name until every old file that the run replaces has been removed.
 
 Only tested:
 - That the model of a card matches one whose threads are moved from corner to corner. Nobody has
@@ -100,3 +106,4 @@ Only tested:
 - The outlines of the stitches in band.svg, and the shading of twist in chart.svg, by a few examples.
   No test renders a picture, or looks at the fringes.
 - That the command doesn't crash, and reports a file that it couldn't save.
+- What the folder holds after a kill, a power cut or a failing disk, on a simulated machine.

@@ -50,6 +50,7 @@ fn read_design(path: Path, name: Str) -> Design {
 data Output { name: Text, contents: Text }
 
 fn Output.path_in(self, folder: Path) -> Path { "{folder}/{@name}" }
+fn Output.draft_in(self, folder: Path) -> Path { "{folder}/.{@name}.draft" }
 
 fn outputs_for(band: Band) -> List<Output> {
   [
@@ -60,16 +61,35 @@ fn outputs_for(band: Band) -> List<Output> {
   ]
 }
 
+// A picture beside another band's chart would mislead the weaver. So this writes a draft of each
+// file, then removes all the old files, and only then gives the drafts their names.
 fn save(outputs: [Output], folder: Path, design: Path) {
-  claim before io.save(path, _, _) { io.is_same_file(design, path) returned false }
-  claim never uses files except [files.read, io.make_folders, io.save]
+  claim before io.stage(_, _, draft, _) { is_not_design(draft, design) }
+  claim before io.remove(path, _) { is_not_design(path, design) }
+  claim before io.rename(from, to, _) { is_not_design(from, design) and is_not_design(to, design) }
+
+  // A new file is never put beside an old one.
+  claim before io.rename(_, _, _) {
+    every output in outputs { io.remove(output.path_in(folder)) returned _ }
+  }
+
+  claim never uses files except [
+    files.read,
+    io.make_folders,
+    io.stage,
+    io.remove,
+    io.rename,
+    check_writable,
+  ]
 
   for at, output in outputs {
     invariant every checked in outputs[..at] {
-      io.is_same_file(design, checked.path_in(folder)) returned false
+      is_not_design(checked.path_in(folder), design)
+        and is_not_design(checked.draft_in(folder), design)
     }
 
-    if io.is_same_file(design, output.path_in(folder)) {
+    if io.is_same_file(design, output.path_in(folder))
+        or io.is_same_file(design, output.draft_in(folder)) {
       fail Failure {
         exit_code: bad_command,
         message: "saving {output.name} would overwrite the design",
@@ -78,7 +98,39 @@ fn save(outputs: [Output], folder: Path, design: Path) {
   }
 
   io.make_folders(folder)
-  for output in outputs { io.save(output.path_in(folder), output.contents) }
+  write_drafts(outputs, folder) catch e {
+    // The first failure is the one to report, and the next run removes any draft that stays.
+    for output in outputs {
+      io.remove(output.draft_in(folder)) catch _ {}
+    }
+
+    fail e
+  }
+
+  for at, output in outputs {
+    invariant every removed in outputs[..at] { io.remove(removed.path_in(folder)) returned _ }
+
+    io.remove(output.path_in(folder))
+  }
+
+  for output in outputs { io.rename(output.draft_in(folder), output.path_in(folder)) }
+}
+
+spec fn is_not_design(path: Path, design: Path) -> Bool {
+  io.is_same_file(design, path) returned false
+}
+
+fn write_drafts(outputs: [Output], folder: Path) {
+  for output in outputs {
+    io.remove(output.draft_in(folder))  // An interrupted run may have left one.
+    io.stage(output.path_in(folder), output.contents, at: output.draft_in(folder))
+    check_writable(output.path_in(folder))
+  }
+}
+
+// Removing a file would get around its write protection.
+fn check_writable(path: Path) {
+  _ = io.open_to_write(path, create: false) catch io.Error { reason: :missing, .. } {}
 }
 
 fn run(options: Options) {

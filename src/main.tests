@@ -1,4 +1,5 @@
 // These tests run the real main on a simulated machine.
+import file_details
 import server/scenarios { CommandResult, main_host, read_file, run_command, write_file }
 import ./cards { Card, Turn, Wish }
 import ./loom { best_of_every_plan, plan_by_hand, score_by_hand, weave_by_hand }
@@ -125,6 +126,15 @@ test "the design is never overwritten, and nothing is saved if it would be" with
   })
 }
 
+test "a design that has a draft's name is left alone too" with scenarios {
+  name = file_names[each(0..4)]
+  with_tool(() => {
+    write_file(".{name}.draft", arrow)
+    expect run_command(".{name}.draft .") == refusal(2, "saving {name} would overwrite the design")
+    expect read_file(".{name}.draft") == arrow
+  })
+}
+
 test "a folder that can't be made is reported" with scenarios {
   with_tool(() => {
     failed = run_command("arrow arrow")
@@ -154,6 +164,10 @@ test "a second run replaces all four files" with scenarios {
 // What the folder has of each of the four files.
 fn files_in(folder: Str) -> List<Text?> { file_names.map(name => read_file("{folder}/{name}")) }
 
+fn has_no_drafts(folder: Str) -> Bool {
+  file_names.all(name => read_file("{folder}/.{name}.draft") is none)
+}
+
 test "a run that finds no room for its chart leaves the earlier band as it was" with scenarios {
   with_tool(() => {
     expect run_command("arrow out").exit_code == 0
@@ -162,7 +176,21 @@ test "a run that finds no room for its chart leaves the earlier band as it was" 
     // That's enough for band.svg, but not for chart.svg.
     main_host().edit_disk(disk => { disk.max_file_size = 10_000 })
     expect run_command("arrow out --repeat 5").exit_code == 3
-    expect files_in("out") == earlier
+    expect files_in("out") == earlier and has_no_drafts("out")
+  })
+}
+
+test "a write-protected file is refused, and the earlier band stays as it was" with scenarios {
+  name = file_names[each(0..4)]
+  with_tool(() => {
+    expect run_command("arrow out").exit_code == 0
+    earlier = files_in("out")
+    main_host().edit_disk(disk => {
+      with Fs, Disk, FileInfo, FileControl = edit disk { file_details.chmod("out/{name}", 0o444) }
+    })
+
+    expect run_command("arrow out --repeat 5") == refusal(3, "out/{name}: access is denied")
+    expect files_in("out") == earlier and has_no_drafts("out")
   })
 }
 
@@ -185,7 +213,7 @@ test "whatever fails, the folder never has files of two bands, and the next run 
     expect has_only(found, earlier) or has_only(found, later)
     if ran.exit_code == 0 { expect found == later }
     expect run_command("arrow out --repeat 2").exit_code == 0
-    expect files_in("out") == later and read_file("arrow") == arrow
+    expect files_in("out") == later and has_no_drafts("out") and read_file("arrow") == arrow
   })
 }
 
