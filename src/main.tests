@@ -217,6 +217,10 @@ test "whatever fails, the folder never has files of two bands, and the next run 
   })
 }
 
+test "two runs at once leave the files of one band" with scenarios {
+  with_tool(() => scenarios.check_concurrent("arrow out", "arrow out --repeat 2"))
+}
+
 fn run_on(sample: Sample) -> CommandResult {
   write_file("design", sample.file())
   ran = run_command("design out -l {sample.limit} -r {sample.repeats}")
