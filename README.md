@@ -59,7 +59,8 @@ couldn't be saved.
 
 The old files stay until all four new ones have been written, as hidden drafts in the same folder.
 If the command fails or is interrupted after that, some files may be missing, but those that are
-there all belong to one band. Running it again mends the folder.
+there all belong to one band. Running it again mends the folder. Two runs into one folder take
+turns, unless its disk has no locks.
 
 A band of 100 cards and 2,000 rows takes under a second and about 400 MB of memory, or 4 seconds if
 the limit is too high to matter. Memory grows with the number of stitches, and nothing caps that. If
@@ -106,4 +107,5 @@ Only tested:
 - The outlines of the stitches in band.svg, and the shading of twist in chart.svg, by a few examples.
   No test renders a picture, or looks at the fringes.
 - That the command doesn't crash, and reports a file that it couldn't save.
-- What the folder holds after a kill, a power cut or a failing disk, on a simulated machine.
+- What the folder holds after a kill, a power cut, a failing disk or two runs at once, on a
+  simulated machine.

@@ -76,10 +76,11 @@ fn save(outputs: [Output], folder: Path, design: Path) {
   claim never uses files except [
     files.read,
     io.make_folders,
+    io.lock,
     io.stage,
     io.remove,
     io.rename,
-    check_writable,
+    io.open_to_write,
   ]
 
   for at, output in outputs {
@@ -98,6 +99,7 @@ fn save(outputs: [Output], folder: Path, design: Path) {
   }
 
   io.make_folders(folder)
+  _lock = lock_if_possible(folder)
   write_drafts(outputs, folder) catch e {
     // The first failure is the one to report, and the next run removes any draft that stays.
     for output in outputs {
@@ -118,6 +120,11 @@ fn save(outputs: [Output], folder: Path, design: Path) {
 
 spec fn is_not_design(path: Path, design: Path) -> Bool {
   io.is_same_file(design, path) returned false
+}
+
+// Waits for any other run that's saving in this folder. Returns none on a disk that has no locks.
+fn lock_if_possible(folder: Path) -> io.Lock? {
+  io.lock("{folder}/") catch io.Error { reason: :unsupported, .. } { none }
 }
 
 fn write_drafts(outputs: [Output], folder: Path) {

@@ -221,6 +221,13 @@ test "two runs at once leave the files of one band" with scenarios {
   with_tool(() => scenarios.check_concurrent("arrow out", "arrow out --repeat 2"))
 }
 
+test "a band can be saved on a disk that has no locks" with scenarios {
+  with_tool(() => {
+    main_host().edit_disk(disk => { disk.has_flock = false })
+    expect run_command("arrow out").exit_code == 0 and not files_in("out").has(none)
+  })
+}
+
 fn run_on(sample: Sample) -> CommandResult {
   write_file("design", sample.file())
   ran = run_command("design out -l {sample.limit} -r {sample.repeats}")
