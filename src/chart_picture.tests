@@ -43,3 +43,21 @@ expect twist_color(8, 8) == "hsl(28,80%,62%)"
 expect twist_color(-4, 8) == "hsl(208,80%,81%)"
 
 test "a yarn's name can't add markup" { expect sample().contains("&lt;script&gt; &amp; co") }
+
+fn chart_of(design: Str) -> Text { draw(bands.plan(designs.parse(design), 1, 4)) }
+
+test "yarns that look alike can be told apart in the threading" {
+  picture = chart_of("""
+    color i ivory
+    color w white
+    A i
+    B w
+    C i
+    D i
+    threading S
+    motif
+    i
+    """)
+
+  expect picture.count(">i</text>") == 3 and picture.count(">w</text>") == 1
+}
