@@ -210,10 +210,13 @@ fn Drawing.cell(self, turn_x: Int, twist_x: Int, y: Int) -> PictureCell {
   }
 }
 
+// A weaver can't compare colors exactly, so a hole's yarn is read from its symbol.
 fn Drawing.card(self, x: Int, key: [KeyEntry]) -> Card {
   holes = ["A", "B", "C", "D"].map(hole => {
-    fill = @square_at(x, @label(hole).y).fill
-    the_only(key.filter(entry => entry.fill == fill)).yarn
+    y = @label(hole).y
+    yarn = yarn_of(the_only(@labels.filter(label => label.x == x and label.y == y)).text)
+    expect @square_at(x, y).fill == the_only(key.filter(entry => entry.yarn == yarn)).fill
+    yarn
   })
 
   foot = @label("D").y
