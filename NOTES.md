@@ -18,7 +18,7 @@
 ## Other rules
 - A reversal is a turn in the opposite direction to the same card's turn in the row before. The first row has none.
 - Where two turns tie on colors, reversals and slants, the card takes the one that unwinds it, or turns forward if it has no twist. Ties are settled in order, from row 1 up. A band needn't end untwisted.
-- Each chart is enough to weave by alone: it has the threading, how to set up the cards, and what forward and S mean.
+- Each chart is enough to weave by alone: it has the threading in the design's symbols, how to set up the cards, and what forward and S mean.
 - A band's repeats are planned together, so one repeat may be turned differently from the next.
 - A stitch asks for the slant of most of the diagonal outlines that pass its corners. Plain areas, straight edges, `?` cells and the band's edges make no such outline, and outlines run on across repeats.
 - A design is refused if two symbols have the same color, or a color is at all transparent.

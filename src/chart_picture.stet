@@ -1,5 +1,6 @@
 // Draws the turning chart as weavers usually do: the threading at the foot, row 1 above it, and
 // backward turns shaded. Beside it is the twist behind each card after each row.
+import colors { Color }
 import markup
 import ./bands { Band }
 import ./cards { Slant, Yarn, hole_names }
@@ -38,6 +39,17 @@ fn label(x: Int, y: Int, text: Str) -> Html {
   "<text x=\"{x + cell / 2}\" y=\"{y + 15}\" font-size=\"{size}\" text-anchor=\"middle\">{text}</text>\n"
 }
 
+// Black or white, whichever stands out on this color.
+fn ink_on(color: Color) -> Color {
+  if color.to_oklab().0 > 0.57 { colors.rgb(0, 0, 0) } else { colors.rgb(255, 255, 255) }
+}
+
+// Yarns may look alike, so one in the threading has its symbol as well as its color.
+fn threaded_hole(x: Int, y: Int, yarn: Yarn, color: Color) -> Html {
+  symbol: Html = "<text x=\"{x + cell / 2}\" y=\"{y + 15}\" font-size=\"13\" text-anchor=\"middle\" fill=\"{ink_on(color)}\">{yarn}</text>\n"
+  "{square(x, y, "{color}")}{symbol}"
+}
+
 fn caption(x: Int, y: Int, text: Str) -> Html { "<text x=\"{x}\" y=\"{y}\">{text}</text>\n" }
 
 fn oval(x: Int, y: Int, slant: Slant, fill: Str) -> Html {
@@ -74,7 +86,7 @@ fn draw_card(band: Band, layout: Layout, at: Int) -> List<Html> {
   parts.push(label(x, layout.foot_y(0), "{at + 1}"))
   parts.push(label(twist_x, layout.foot_y(0), "{at + 1}"))
   for hole, yarn in cord.card.holes {
-    parts.push(square(x, layout.foot_y(1 + hole), fill_of(band, yarn)))
+    parts.push(threaded_hole(x, layout.foot_y(1 + hole), yarn, band.dye(yarn).color))
   }
 
   parts.push(label(x, layout.foot_y(5), cord.card.threading.letter))

@@ -61,3 +61,17 @@ test "yarns that look alike can be told apart in the threading" {
 
   expect picture.count(">i</text>") == 3 and picture.count(">w</text>") == 1
 }
+
+// Luminance and contrast are as WCAG defines them.
+fn luminance(color: Color) -> F64 {
+  channels = [color.red(), color.green(), color.blue()]
+  light = channels.map(channel => colors.srgb_to_linear(F64(channel) / 255.0))
+  0.2126 * light[0] + 0.7152 * light[1] + 0.0722 * light[2]
+}
+
+test "a symbol stands out on a yarn of any color" (red: u8, green: u8, blue: u8) {
+  color = colors.rgb(red, green, blue)
+  expect threaded_hole(0, 0, 'a', color).text().contains("fill=\"{ink_on(color)}\">a</text>")
+  contrast = (luminance(color) + 0.05) / (luminance(ink_on(color)) + 0.05)
+  expect contrast >= 3.0 or contrast <= 1.0 / 3.0
+}
