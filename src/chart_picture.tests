@@ -75,3 +75,22 @@ test "a symbol stands out on a yarn of any color" (red: u8, green: u8, blue: u8)
   contrast = (luminance(color) + 0.05) / (luminance(ink_on(color)) + 0.05)
   expect contrast >= 3.0 or contrast <= 1.0 / 3.0
 }
+
+fn first_number(svg: Str, attribute: Str) -> Int {
+  svg.cut_text(attribute).1?.cut('"').0.to_int() else panic("expected a number")
+}
+
+// The width that chart.svg leaves for a yarn's line in its key, on a chart of one card.
+fn room_for(name: Str) -> Int {
+  picture = chart_of("color a red {name}\nA a\nB a\nC a\nD a\nthreading S\nmotif\na")
+  (before, some(_)) = picture.cut_text(">a  ") else panic("the key has no line")
+  first_number(picture, `width="`) - first_number(before.cut_last('\n').1 else before, ` x="`)
+}
+
+test "a long name isn't cut off in the key" {
+  name =
+    "Linen 16/2, half bleached, the big cone from the guild's spring sale, color no. 0000, lot 4471"
+
+  // That's how wide Chromium draws this line, in Liberation Sans.
+  expect room_for(name) >= 493
+}
