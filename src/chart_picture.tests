@@ -94,3 +94,15 @@ test "a long name isn't cut off in the key" {
   // That's how wide Chromium draws this line, in Liberation Sans.
   expect room_for(name) >= 493
 }
+
+// Some of the widest characters, and their widths in the key's type.
+table WideLetter | text: Str | pixels: Int {
+  latin          | "W"       | 12
+  chinese        | "織"      | 12
+  emoji          | "🧶"      | 15
+}
+
+test "the key has room for a name of any length" (letter: WideLetter, extra: u8) {
+  length = 1 + Int(extra)
+  expect room_for(letter.text.repeat(length)) >= letter.pixels * (length + 1)
+}
