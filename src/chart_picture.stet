@@ -2,6 +2,7 @@
 // backward turns shaded. Beside it is the twist behind each card after each row.
 import colors { Color }
 import markup
+import unicode
 import ./bands { Band }
 import ./cards { Slant, Yarn, hole_names }
 
@@ -10,6 +11,7 @@ const left = 48
 const top = 100
 const panel_gap = 48
 const min_width = 560
+const font_size = 12
 
 // Books disagree on all of this, so a weaver who has only this chart can't be left to assume it.
 const setup_notes = [
@@ -111,10 +113,16 @@ pub fn draw(band: Band) -> Text {
   }
 
   for hole, name in hole_names { parts.push(label(label_x, layout.foot_y(1 + hole), name)) }
-  var y = layout.foot_y(6) + cell / 2
+  var y = layout.foot_y(6) + cell / 2, width = max(layout.twist_x(layout.cards) + cell, min_width)
   for yarn, dye in band.dyes {
     parts.push(square(left, y, fill_of(band, yarn)))
-    parts.push(caption(left + cell + 8, y + 15, "{yarn}  {dye.name}"))
+    entry = "{yarn}  {dye.name}"
+    entry_x = left + cell + 8
+    parts.push(caption(entry_x, y + 15, entry))
+
+    // The viewer chooses the font, so this leaves room for letters that are as wide as they're
+    // high.
+    width = max(width, entry_x + font_size * unicode.display_width(entry))
     y += cell
   }
 
@@ -124,10 +132,9 @@ pub fn draw(band: Band) -> Text {
     parts.push(caption(left, y, note))
   }
 
-  width = max(layout.twist_x(layout.cards) + cell, min_width)
   height = y + cell
   picture: Html = """
-    <svg xmlns="http://www.w3.org/2000/svg" width="{width}" height="{height}" viewBox="0 0 {width} {height}" font-family="sans-serif" font-size="12">
+    <svg xmlns="http://www.w3.org/2000/svg" width="{width}" height="{height}" viewBox="0 0 {width} {height}" font-family="sans-serif" font-size="{font_size}">
     <title>Turning chart</title>
     <rect width="{width}" height="{height}" fill="#fff"/>
     {parts}</svg>
