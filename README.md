@@ -75,7 +75,8 @@ Proved, for any cards, motif and limit, whenever planning returns (src/rules.ste
   unwinds it, or turns forward if it has no twist.
 - Each card is planned for its own column of the motif, and for the slants of the motif's outlines.
   A `?` cell, or a stitch with only a plain area or straight stripes around it, asks for no slant.
-  One with only diagonal stripes around it is never asked to lean across them.
+  One with only diagonal stripes around it is never asked to lean across them. That goes for the
+  band's edges and corners too.
 - The stitches that are passed on to be drawn are those that a card's turns make.
 - A stitch is picked as a wrong color exactly when it differs from the motif, and as a rough slant
   exactly when it leans against the slant that it was asked for.

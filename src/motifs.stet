@@ -56,30 +56,46 @@ pub fn wishes_for(motif: Motif, card: Int, rows: Size) -> List<Wish> {
   List.filled_by(rows, row => Wish { yarn: strip.yarn(row, card), slant: strip.slant(row, card) })
 }
 
+// Around this stitch, the motif has stripes that run `up` rows for each `right` cards. The band's
+// edges and ? cells may cut them short.
+spec fn has_stripes(motif: Motif, rows: Int, row: Int, card: Int, up: Int, right: Int) -> Bool {
+  every r in row - 1..=row + 1 {
+    every c in card - 1..=card + 1 {
+      here = drawn_yarn(motif, rows, r, c)
+      next = drawn_yarn(motif, rows, r + up, c + right)
+      is_next_around = r + up <= row + 1 and card - 1 <= c + right <= card + 1
+      not is_next_around or here is none or next is none or here == next
+    }
+  }
+}
+
 // A plain area, a straight edge or a ? cell never has a stitch called rough.
 pub proof fn only_diagonals_ask_for_slants(motif: Motif, rows: Int, row: Int, card: Int) {
   claim if drawn_yarn(motif, rows, row, card) is none {
     wished_slant(motif, rows, row, card) is none
   }
 
-  claim if every r in row - 1..=row + 1 {
-    every c in card - 1..=card + 1 {
-      drawn_yarn(motif, rows, r, c) == drawn_yarn(motif, rows, row, c)
-    }
-  } {
+  claim if has_stripes(motif, rows, row, card, 1, 0) {
     wished_slant(motif, rows, row, card) is none
   }
 
-  claim if every r in row - 1..=row + 1 {
-    every c in card - 1..=card + 1 {
-      drawn_yarn(motif, rows, r, c) == drawn_yarn(motif, rows, r, card)
-    }
-  } {
+  claim if has_stripes(motif, rows, row, card, 0, 1) {
     wished_slant(motif, rows, row, card) is none
   }
 }
 
-// In diagonal stripes, no stitch is asked to lean across them, and one at an edge leans along it.
+// In diagonal stripes, no stitch is asked to lean across them.
+pub proof fn stripes_are_never_crossed(motif: Motif, rows: Int, row: Int, card: Int) {
+  claim if has_stripes(motif, rows, row, card, 1, 1) {
+    wished_slant(motif, rows, row, card) != Slant.falling
+  }
+
+  claim if has_stripes(motif, rows, row, card, 1, -1) {
+    wished_slant(motif, rows, row, card) != Slant.rising
+  }
+}
+
+// Inside the band, a stitch at the edge of a diagonal stripe is asked to lean along it.
 // `step` is how many cards a stripe moves to the right in each row.
 pub proof fn stripes_are_followed(motif: Motif, rows: Int, row: Int, card: Int, step: Int) {
   require step == 1 or step == -1
@@ -91,8 +107,6 @@ pub proof fn stripes_are_followed(motif: Motif, rows: Int, row: Int, card: Int, 
   }
 
   spec along = if step == 1 { Slant.rising } else { Slant.falling }
-  claim wished_slant(motif, rows, row, card) is none
-    or wished_slant(motif, rows, row, card) == along
   claim if drawn_yarn(motif, rows, row, card - 1) != drawn_yarn(motif, rows, row, card + 1) {
     wished_slant(motif, rows, row, card) == along
   }
