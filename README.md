@@ -91,9 +91,9 @@ They don't cover where those are put in the files, or the words around them.
 
 Proved of the command:
 - It changes no file until a design has been read with no mistake found.
-- It writes, removes or renames a file only after the system has said that it isn't the file that's
-  to be protected. That this is your design is only tested, and another program could move files
-  after the check.
+- It plans the design that it read, with the repeats and the limit that it read from the options.
+- It writes, removes or renames a file only after the system has said that it isn't the design.
+  Another program could still move files after the check.
 - No new file gets its name until every old file that the run replaces has been removed.
 
 Only tested:

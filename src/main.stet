@@ -141,6 +141,16 @@ fn check_writable(path: Path) {
 }
 
 fn run(options: Options) {
+  // The band is planned for the weaver's own design, repeats and limit.
+  claim before bands.plan(design, rows, limit) {
+    read_design returned design
+      and rows == design.motif.size * options.repeat
+      and limit == options.limit
+  }
+
+  // The file that's protected is the one that was read.
+  claim before save(_, _, protected) { read_design(path: protected) returned _ }
+
   design = read_design(options.design.path(), options.design.text())
   rows = Size.of(i128(design.motif.size) * options.repeat)
     else fail Failure { exit_code: bad_command, message: "that many repeats can't fit in memory" }
