@@ -4,7 +4,7 @@
 - **How much should slant count?** The spec asks for smooth slants, but ranks plans only by wrong colors and then reversals. So slant decides only between plans that tie on both.
 - **What is twist measured in, and what is the limit?** Here it's a card's forward turns less its backward turns, in quarter turns, from 0 at the start. The weaver chooses one limit for all cards, and it holds in both directions.
 - **What do S and Z mean?** Books disagree. Here they describe the thread's path through the card, so an S card that's turned forward makes a stitch that leans like `/`.
-- **Should a band have a largest size?** The spec gives none, so there's none, and a mistyped `--repeat` in the millions will use up memory.
+- **Should a band have a largest size?** The spec gives none, so there's none, and a mistyped `--repeat` in the millions will use up memory. So will tens of thousands of rows under a `--limit` that's as high. A cap would refuse those at once, but the number is the owner's to choose.
 
 ## Rules that must always hold
 1. Every card moves exactly one quarter turn in every row.
@@ -22,6 +22,7 @@
 - A band's repeats are planned together, so one repeat may be turned differently from the next.
 - A stitch asks for the slant of most of the diagonal outlines that pass its corners. Plain areas, straight edges, `?` cells and the band's edges make no such outline, and outlines run on across repeats.
 - A design is refused if two symbols have the same color, or a color is at all transparent.
+- A yarn's name is all the rest of its line, even if it has a `//`.
 - A card may be asked for a color that it doesn't carry. That's a compromise, and not a mistake in the design.
 - A card with no wrong colors or rough slants is in the list of compromises only if the limit cost it something, such as a reversal made just to unwind.
 - Nothing is saved if the design has a mistake, or if one of the four files or its draft (such as `.chart.txt.draft`) would be the design itself.

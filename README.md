@@ -55,7 +55,8 @@ shows the same thread twice.
 ## Exit codes and size
 It exits with 0 when the files are saved, even if there are compromises, with 1 for a mistake in the
 design, and with 2 for a wrong command or a design that can't be read. It exits with 3 if a file
-couldn't be saved.
+couldn't be saved. If the files are saved but the totals can't be printed, it exits with 101, or with
+141 for a closed pipe.
 
 The old files stay until all four new ones have been written, as hidden drafts in the same folder.
 If the command fails or is interrupted after that, some files may be missing, but those that are
@@ -63,8 +64,10 @@ there all belong to one band. Running it again mends the folder. Two runs into o
 turns, unless its disk has no locks.
 
 A band of 100 cards and 2,000 rows takes under a second and about 400 MB of memory, or 4 seconds if
-the limit is too high to matter. Memory grows with the number of stitches, and nothing caps that. If
-it runs out, the command exits with 102, unless the system ends it first.
+the limit is too high to matter. Time and memory grow with the number of stitches, and also with the
+rows times the limit: one card of 40,000 rows takes 100 MB under a limit of 16, but 4.5 GB and 40
+seconds under one that it can't reach. Nothing caps that. If memory runs out, the command exits with
+102, unless the system ends it first.
 
 ## What's proved, and what's tested
 Proved, for any cards, motif and limit, whenever planning returns (src/rules.stet has the terms):
