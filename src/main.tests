@@ -114,6 +114,38 @@ test "a wrong command is refused" with scenarios {
   })
 }
 
+const one_card = """
+  color . ivory
+  color # #a3302a madder red
+  A .
+  B #
+  C #
+  D .
+  threading S
+  motif
+  .
+  #
+  #
+  .
+  """
+
+fn too_many_repeats(most: Str) -> CommandResult {
+  refusal(
+    2,
+    "a band may have at most 10,000 rows and 500,000 stitches, so the largest --repeat for this design is {most}",
+  )
+}
+
+test "a band may have 10,000 rows, and no more" with scenarios {
+  with_tool(() => {
+    write_file("band.txt", one_card)
+    expect run_command("band.txt out --repeat 2501") == too_many_repeats("2,500")
+    expect run_command("band.txt out --repeat 2500") == CommandResult {
+      stdout: "1 card, 10,000 rows: 0 wrong colors, 312 reversals, 0 rough slants.\n",
+    }
+  })
+}
+
 const file_names = ["band.svg", "chart.svg", "chart.txt", "compromises.txt"]
 
 test "the design is never overwritten, and nothing is saved if it would be" with scenarios {
