@@ -10,11 +10,16 @@ import ./chart_picture
 import ./compromises
 import ./designs { Design }
 import ./planner { Limit }
+import ./rules { is_within_caps }
 import ./text_chart
 
 // Nothing is saved until the design has been read without a mistake, and only `save` changes files.
 claim before save(_, _, _) { designs.parse returned _ }
 claim never uses files except [files.read, save]
+
+// No band over either cap is planned, and nothing is saved unless a band has been.
+claim before bands.plan(design, rows, _) { rows <= 10_000 and rows * design.cards.size <= 500_000 }
+claim before save(_, _, _) { bands.plan returned _ }
 
 // Plans the turns of four-holed weaving cards that draw a motif within a limit on twist.
 data Options {
@@ -146,6 +151,15 @@ fn run(options: Options) {
     read_design returned design
       and rows == design.motif.size * options.repeat
       and limit == options.limit
+  }
+
+  // A band within the caps is always planned, and asking for any other is a wrong command.
+  claim after read_design returned design {
+    if is_within_caps(design, options.repeat) { bands.plan called }
+  }
+
+  claim every read_design returned design {
+    if not is_within_caps(design, options.repeat) { fails Failure { exit_code: 2, .. } }
   }
 
   // The file that's protected is the one that was read.

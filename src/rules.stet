@@ -1,7 +1,8 @@
-// What the claims mean by twist, a wrong color, a reversal, a best plan and a wished slant. These
-// definitions are only for proofs, and call none of the code that they judge.
+// What the claims mean by twist, a wrong color, a reversal, a best plan, a wished slant and a band
+// that's small enough. These definitions are only for proofs, and call none of the code that they
+// judge.
 import ./cards { Card, Slant, Stitch, Threading, Turn, Wish, Yarn }
-import ./designs { Motif }
+import ./designs { Design, Motif }
 
 // The forward turns less the backward turns in the first `rows` rows.
 pub spec fn twist_after(turns: [Turn], rows: Int) -> Int {
@@ -174,4 +175,10 @@ pub spec fn follows_motif(wishes: [Wish], motif: Motif, card: Int) -> Bool {
       and wish.yarn == line[card]
       and wish.slant == wished_slant(motif, wishes.size, row, card)
   }
+}
+
+// The band that these repeats make has at most 10,000 rows, and at most 500,000 stitches.
+pub spec fn is_within_caps(design: Design, repeats: Int) -> Bool {
+  rows = design.motif.size * repeats
+  rows <= 10_000 and rows * design.cards.size <= 500_000
 }
