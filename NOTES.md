@@ -4,7 +4,6 @@
 - **How much should slant count?** The spec asks for smooth slants, but ranks plans only by wrong colors and then reversals. So slant decides only between plans that tie on both.
 - **What is twist measured in, and what is the limit?** Here it's a card's forward turns less its backward turns, in quarter turns, from 0 at the start. The weaver chooses one limit for all cards, and it holds in both directions.
 - **What do S and Z mean?** Books disagree. Here they describe the thread's path through the card, so an S card that's turned forward makes a stitch that leans like `/`.
-- **Should a band have a largest size?** The spec gives none, so there's none, and a mistyped `--repeat` in the millions will use up memory. So will tens of thousands of rows under a `--limit` that's as high. A cap would refuse those at once, but the number is the owner's to choose.
 
 ## Rules that must always hold
 1. Every card moves exactly one quarter turn in every row.
@@ -14,6 +13,7 @@
 5. If I turn my cards as the chart says, I get the band in the picture, even after a run that failed.
 6. Every stitch that differs from my motif is in the list of compromises, and no other is called wrong.
 7. A mistake in my design is pointed out and never guessed at, and my design file is never overwritten.
+8. A band of over 10,000 rows or 500,000 stitches is never planned, and asking for one leaves my folder as it was. No band within both caps is refused for its size.
 
 ## Other rules
 - A reversal is a turn in the opposite direction to the same card's turn in the row before. The first row has none.

@@ -54,20 +54,23 @@ shows the same thread twice.
 
 ## Exit codes and size
 It exits with 0 when the files are saved, even if there are compromises, with 1 for a mistake in the
-design, and with 2 for a wrong command or a design that can't be read. It exits with 3 if a file
-couldn't be saved. If the files are saved but the totals can't be printed, it exits with 101, or with
-141 for a closed pipe.
+design, and with 2 for a wrong command, a design that can't be read or a band that's too large. It
+exits with 3 if a file couldn't be saved. If the files are saved but the totals can't be printed, it
+exits with 101, or with 141 for a closed pipe.
 
 The old files stay until all four new ones have been written, as hidden drafts in the same folder.
 If the command fails or is interrupted after that, some files may be missing, but those that are
 there all belong to one band. Running it again mends the folder. Two runs into one folder take
 turns, unless its disk has no locks.
 
+A band may have at most 10,000 rows, and at most 500,000 stitches. Its rows are the motif's lines
+times the repeats, and its stitches are its rows times its cards, `?` cells included. A larger band
+is refused before any planning, with the largest `--repeat` that would fit, or with word that the
+motif itself is too large. A mistake in the design is reported first. `--limit` has no cap.
+
 A band of 100 cards and 2,000 rows takes under a second and about 400 MB of memory, or 4 seconds if
 the limit is too high to matter. Time and memory grow with the number of stitches, and also with the
-rows times the limit: one card of 40,000 rows takes 100 MB under a limit of 16, but 4.5 GB and 40
-seconds under one that it can't reach. Nothing caps that. If memory runs out, the command exits with
-102, unless the system ends it first.
+rows times the limit. If memory runs out, the command exits with 102, unless the system ends it first.
 
 ## What's proved, and what's tested
 Proved, for any cards, motif and limit, whenever planning returns (src/rules.stet has the terms):
@@ -95,6 +98,9 @@ They don't cover where those are put in the files, or the words around them.
 Proved of the command:
 - It changes no file until a design has been read with no mistake found.
 - It plans the design that it read, with the repeats and the limit that it read from the options.
+- It never plans a band that's over either cap, and changes no file or folder if it's asked for one.
+  Once it has read a design, it goes on to plan any band that's within both.
+- The number that it works out as the largest `--repeat` fits both caps, and one more doesn't.
 - It writes, removes or renames a file only after the system has said that it isn't the design.
   Another program could still move files after the check.
 - No new file gets its name until every old file that the run replaces has been removed.
@@ -103,6 +109,7 @@ Only tested:
 - That the model of a card matches one whose threads are moved from corner to corner. Nobody has
   tried a chart on a real loom.
 - Reading the options and a design, and finding its mistakes.
+- The line that refuses a band for its size.
 - Writing the four files. Tests thread and turn the model's cards by chart.txt alone, and by
   chart.svg alone, going by each chart's own labels, and compare the result with band.svg and with
   all of compromises.txt. They use generated designs of up to 12 cards and 32 rows, one of 101 cards

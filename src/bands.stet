@@ -4,8 +4,8 @@ import ./designs { Design, Dye }
 import ./motifs
 import ./planner { Limit }
 import ./rules {
-  Score, follows_motif, is_best_plan, is_rough, is_stitch_of, is_wrong, reverses, score_of,
-  twist_after, unwinds_at_ties,
+  Score, follows_motif, is_best_plan, is_rough, is_stitch_of, is_within_caps, is_wrong, reverses,
+  score_of, twist_after, unwinds_at_ties,
 }
 
 // One card's part of the band.
@@ -71,6 +71,17 @@ pub data Band { dyes: Map<Yarn, Dye>, cords: List<Cord>, rows: Size, limit: Limi
 
 pub fn Band.dye(self, yarn: Yarn) -> read Dye {
   @dyes.get(yarn) else panic("every yarn of a design has a color")
+}
+
+pub const max_rows = 10_000
+pub const max_stitches = 500_000
+
+// The most repeats that keep a band within both caps. That's 0 if the motif itself is too large.
+pub fn most_repeats(design: Design) -> Int {
+  require design.cards.size > 0 and design.motif.size > 0
+  claim is_within_caps(design, result) and not is_within_caps(design, result + 1)
+
+  min(max_rows, max_stitches / design.cards.size) / design.motif.size
 }
 
 // Repeats the motif for this many rows. Twist carries over, so they're all planned together.

@@ -52,6 +52,19 @@ fn read_design(path: Path, name: Str) -> Design {
   }
 }
 
+fn check_size(design: Design, repeats: Repeats) {
+  most = bands.most_repeats(design)
+  if repeats <= most { return }
+  caps = "{bands.max_rows.with_commas()} rows and {bands.max_stitches.with_commas()} stitches"
+  advice = if most == 0 {
+    "the motif itself is too large"
+  } else {
+    "the largest --repeat for this design is {most.with_commas()}"
+  }
+
+  fail Failure { exit_code: bad_command, message: "a band may have at most {caps}, so {advice}" }
+}
+
 data Output { name: Text, contents: Text }
 
 fn Output.path_in(self, folder: Path) -> Path { "{folder}/{@name}" }
@@ -166,10 +179,8 @@ fn run(options: Options) {
   claim before save(_, _, protected) { read_design(path: protected) returned _ }
 
   design = read_design(options.design.path(), options.design.text())
-  rows = Size.of(i128(design.motif.size) * options.repeat)
-    else fail Failure { exit_code: bad_command, message: "that many repeats can't fit in memory" }
-
-  band = bands.plan(design, rows, options.limit)
+  check_size(design, options.repeat)
+  band = bands.plan(design, design.motif.size * options.repeat, options.limit)
   save(outputs_for(band), options.folder.path(), options.design.path()) catch io.Error(e) {
     fail Failure { exit_code: not_saved, message: e.unquoted() }
   }
