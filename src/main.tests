@@ -115,6 +115,96 @@ test "a wrong command is refused" with scenarios {
   })
 }
 
+const commented_chevrons = """
+  // Chevrons
+  color . ivory // the ground
+  color # #a3302a madder red, lot 12//4\t// left over from a belt
+  A #..##..# // top, nearest me
+  B ##....## //
+  C .##..##. // one // two
+  D ..####..\t//no blank after it
+  threading SSSS ZZZZ // mirrored
+  motif // woven from the bottom up
+  ..####.. // last
+  .##..##.
+    // half way
+  ##....##
+  #..##..# // first
+  """
+
+test "a comment after a color isn't the yarn's name" with scenarios {
+  with_tool(() => {
+    write_file("band.txt", arrow.replace("ivory", "ivory // the ground"))
+    expect run_command("band.txt out").exit_code == 0
+    expect saved("chart.txt").starts_with("COLORS\n.  ivory\n#  madder red\n")
+  })
+}
+
+test "any line may end with a comment" with scenarios {
+  with_tool(() => {
+    write_file("band.txt", commented_chevrons)
+    expect run_command("band.txt out --repeat 6") == CommandResult {
+      stdout: "8 cards, 24 rows: 0 wrong colors, 8 reversals, 50 rough slants.\n",
+    }
+
+    expect saved("chart.txt").starts_with("COLORS\n.  ivory\n#  madder red, lot 12//4\n")
+  })
+}
+
+test "a comment needn't be UTF-8, but the rest of a design must be" with scenarios {
+  ecru: List<u8> = [0xe9, 'c', 'r', 'u']  // This is Windows-1252.
+  with_tool(() => {
+    write_file("comment", concat([arrow, " // ", ecru]))
+    expect run_command("comment out") == run_command("arrow out")
+
+    // That's reported ahead of any mistake, such as a character that can't be printed.
+    write_file("name", concat([each("", "\u{1b}\n"), "color e tan ", ecru, "\n", arrow]))
+    expect run_command("name out") == refusal(2, "name: it isn't UTF-8 text")
+  })
+}
+
+test "a mistake among comments is pointed out on its own line" with scenarios {
+  with_tool(() => {
+    write_file(
+      "band.txt",
+      """
+        color . ivory
+        color # #a3302a madder red
+        A . // top
+        B #
+        C #
+        D .
+        threading S
+        motif
+        // a slip
+        x // here
+        """,
+    )
+    expect run_command("band.txt out --repeat 300000")
+      == refusal(1, "band.txt:10: no color has the symbol 'x'")
+  })
+}
+
+test "a // with no blank before it starts no comment" with scenarios {
+  with_tool(() => {
+    write_file(
+      "band.txt",
+      """
+        color . ivory
+        color # #a3302a madder red
+        A .#
+        B .#
+        C .#
+        D .#
+        threading SZ // two cards
+        motif
+        .#//note
+        """,
+    )
+    expect run_command("band.txt out") == refusal(1, "band.txt:9: found 8 symbols for 2 cards")
+  })
+}
+
 const one_card = """
   color . ivory
   color # #a3302a madder red
