@@ -30,6 +30,16 @@ test "a file from a Windows editor reads the same" {
   expect parse("\u{feff}" + sample.replace("\n", "\r\n").replace(" .", "\t.")) == parse(sample)
 }
 
+test "a yarn's name keeps every slash that starts no comment" {
+  name = "{each("lot 12", "lot /4", "é\u{a0}")}{each("/", "//", "///", " /", "/ /")}{each("", "4", " 4")}"
+  expect parse(sample.replace("madder red", name)).dyes.get('#')?.name == name
+}
+
+test "a line that's only a comment is skipped, whatever blanks or marks come before it" {
+  start = each("", " ", "\t", "\r", "\u{c}", "\u{feff}", "\u{feff}\u{feff}")
+  expect parse(start + sample) == parse(sample)
+}
+
 // Returns the complaint about the sample once it has been edited.
 fn complaint(before: Str, after: Str) -> Text {
   _ = parse(sample.replace(before, after)) catch mistake {

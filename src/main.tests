@@ -1,5 +1,6 @@
 // These tests run the real main on a simulated machine.
 import file_details
+import sim
 import server/scenarios { CommandResult, main_host, read_file, run_command, write_file }
 import ./cards { Card, Turn, Wish }
 import ./loom { best_of_every_plan, plan_by_hand, score_by_hand, weave_by_hand }
@@ -562,6 +563,34 @@ test "weaving by chart.svg alone gives the pictured band" (seed: u32) with scena
   with_tool(() => {
     _ = run_on(sample)
     check_chart_picture(sample)
+  })
+}
+
+// Gives about half of the lines a comment, which begins with something that has a meaning
+// elsewhere.
+fn with_comments(lines: [Text], remark: [u8]) -> List<List<u8>> {
+  lines.map(line => {
+    if Sim.below(2) == 0 { return copy line.bytes }
+    blank = sim.one_of([" ", "\t", " \t "])
+    start = sim.one_of(["", "/", " // ", "\t//", "motif", "a?", "\r", "\u{1b}"])
+    concat([line, blank, "//", start, remark.filter(byte => byte != '\n')])
+  })
+}
+
+test "comments change nothing that's printed or saved, even for a design with a mistake" (
+  seed: u32,
+  remark: List<u8>,
+) with scenarios {
+  var lines = random_sample(seed).file().lines().map(line => copy line)
+  lines[0] = sim.one_of(["color a red", "color a red lot 12//4", "color a red 1/"])
+  lines.insert(Sim.below(lines.size + 1), sim.one_of(["", "\t", "// note", "x", "a//"]))
+  ending = sim.one_of(["\n", "\r\n"])
+  with_tool(() => {
+    write_file("design", lines.join(ending))
+    plain = run_command("design plain")
+    write_file("design", with_comments(lines, remark).join(ending))
+    expect run_command("design commented") == plain
+    expect files_in("commented") == files_in("plain")
   })
 }
 
