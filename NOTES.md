@@ -14,6 +14,7 @@
 6. Every stitch that differs from my motif is in the list of compromises, and no other is called wrong.
 7. A mistake in my design is pointed out and never guessed at, and my design file is never overwritten.
 8. A band of over 10,000 rows or 500,000 stitches is never planned, and asking for one leaves my folder as it was. No band within both caps is refused for its size.
+9. Adding a comment to any line of my design, after a blank, changes nothing that's printed or saved.
 
 ## Other rules
 - A reversal is a turn in the opposite direction to the same card's turn in the row before. The first row has none.
@@ -22,7 +23,7 @@
 - A band's repeats are planned together, so one repeat may be turned differently from the next.
 - A stitch asks for the slant of most of the diagonal outlines that pass its corners. Plain areas, straight edges, `?` cells and the band's edges make no such outline, and outlines run on across repeats.
 - A design is refused if two symbols have the same color, or a color is at all transparent.
-- A yarn's name is all the rest of its line, even if it has a `//`.
+- A design has to be UTF-8, except in its comments. Otherwise it's refused as a file that can't be read, ahead of any mistake.
 - A card may be asked for a color that it doesn't carry. That's a compromise, and not a mistake in the design.
 - A card with no wrong colors or rough slants is in the list of compromises only if the limit cost it something, such as a reversal made just to unwind.
 - Nothing is saved if the design has a mistake, or if one of the four files or its draft (such as `.chart.txt.draft`) would be the design itself.

@@ -25,7 +25,7 @@ If a card has many of those, try swapping its S for a Z.
 ## A design
 
     // Chevrons
-    color . ivory
+    color . ivory  // the ground
     color # #a3302a madder red
 
     A         #..##..#
@@ -46,7 +46,10 @@ If a card has many of those, try swapping its S for a Z.
   card's S or Z. An S card turned forward makes a stitch that leans like `/`.
 - `motif` comes last. Draw it as the band should look from your seat, so its bottom line is woven
   first. Write `?` where any color will do.
-- Spaces between symbols, blank lines and lines that start with `//` are ignored.
+- Spaces between symbols and blank lines are ignored.
+- A `//` that starts a line, or follows a space or a tab, starts a comment. That runs to the end of
+  the line, and is ignored whatever it holds. Any other `//` is read as it stands, so a yarn may be
+  named `lot 12//4`.
 
 Cards start with A at the top nearest you, B below it, and D at the top farthest from you. Forward
 turns (top edge away from you) then show A, B, C, D, and backward turns show D, C, B, A. A reversal
@@ -108,7 +111,8 @@ Proved of the command:
 Only tested:
 - That the model of a card matches one whose threads are moved from corner to corner. Nobody has
   tried a chart on a real loom.
-- Reading the options and a design, and finding its mistakes.
+- Reading the options and a design, and finding its mistakes. Generated designs are run with and
+  without comments, and have to give the same output and files.
 - The line that refuses a band for its size.
 - Writing the four files. Tests thread and turn the model's cards by chart.txt alone, and by
   chart.svg alone, going by each chart's own labels, and compare the result with band.svg and with

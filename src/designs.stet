@@ -12,6 +12,8 @@ pub data Design { dyes: Map<Yarn, Dye>, cards: List<Card>, motif: Motif }
 // The line is none if the mistake is that something is missing.
 pub data Mistake { line: Int?, message: Text }
 
+pub data NotUtf8 {}
+
 data Line { number: Int, text: Str }
 
 fn Line.mistake(self, message: Str) -> Mistake { Mistake { line: @number, message } }
@@ -45,12 +47,28 @@ fn Line.yarn(self, symbol: Char, dyes: Map<Yarn, Dye>) -> Yarn {
   symbol
 }
 
+// A comment starts with a // that begins the line or follows a blank.
+fn before_comment(line: [u8]) -> [u8] {
+  for at in 0..line.size {
+    if line[at..].starts_with("//") and (at == 0 or blanks.has(line[at - 1])) { return line[..at] }
+  }
+
+  line
+}
+
+// Returns the text of every line, trimmed. A comment may hold any bytes, so it's cut off first.
+fn decode_lines(file: [u8]) -> List<Str> {
+  var body = file
+  while body.strip_prefix("\u{feff}") is some(rest) { body = rest }
+  body.split('\n').map(line => before_comment(line.trim()).trim().utf8() else fail NotUtf8 {})
+}
+
 // Leaves out blank lines and comments.
-fn lines_of(text: Str) -> List<Line> {
+fn lines_of(file: [u8]) -> List<Line> {
   var lines = List<Line>()
-  for index, raw in text.trim_prefix("\u{feff}").lines() {
-    line = Line { number: index + 1, text: raw.trim() }
-    if line.text.is_empty() or line.text.starts_with("//") { continue }
+  for index, text in decode_lines(file) {
+    if text.is_empty() { continue }
+    line = Line { number: index + 1, text }
     if line.text.char_list().any(c => c != '\t' and c.is_unsafe_to_print()) {
       fail line.mistake("found a character that can't be printed")
     }
@@ -126,8 +144,8 @@ fn read_motif(lines: [Line], card_count: Int, dyes: Map<Yarn, Dye>) -> Motif {
   motif
 }
 
-pub fn parse(text: Str) -> Design {
-  lines = lines_of(text)
+pub fn parse(file: [u8]) -> Design {
+  lines = lines_of(file)
   motif_at =
     lines.find_where(line => line.text == "motif") else fail missing("line that says motif")
   var dyes = Map<Yarn, Dye>(), card_lines = Map<Text, Line>()

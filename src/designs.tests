@@ -42,7 +42,7 @@ test "a line that's only a comment is skipped, whatever blanks or marks come bef
 
 // Returns the complaint about the sample once it has been edited.
 fn complaint(before: Str, after: Str) -> Text {
-  _ = parse(sample.replace(before, after)) catch mistake {
+  _ = parse(sample.replace(before, after)) catch Mistake(mistake) {
     return "{mistake.line else 0}: {mistake.message}"
   }
 

@@ -42,14 +42,20 @@ const bad_command: u8 = 2
 const not_saved: u8 = 3
 
 fn read_design(path: Path, name: Str) -> Design {
-  text = io.read_text(path) catch e {
-    fail Failure { exit_code: bad_command, message: e.unquoted() }
+  designs.parse(io.read(path)) catch e {
+    fail match e {
+      io.Error(reason) => unreadable(reason)
+      designs.NotUtf8(_) => unreadable(io.error(path, :not_utf8))
+      designs.Mistake(mistake) => {
+        place = if mistake.line is some(line) { "{name}:{line}" } else { "{name}" }
+        Failure { exit_code: bad_design, message: "{place}: {mistake.message}" }
+      }
+    }
   }
+}
 
-  designs.parse(text) catch mistake {
-    place = if mistake.line is some(line) { "{name}:{line}" } else { "{name}" }
-    fail Failure { exit_code: bad_design, message: "{place}: {mistake.message}" }
-  }
+fn unreadable(reason: io.Error) -> Failure {
+  Failure { exit_code: bad_command, message: reason.unquoted() }
 }
 
 fn check_size(design: Design, repeats: Repeats) {
