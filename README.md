@@ -71,9 +71,16 @@ times the repeats, and its stitches are its rows times its cards, `?` cells incl
 is refused before any planning, with the largest `--repeat` that would fit, or with word that the
 motif itself is too large. A mistake in the design is reported first. `--limit` has no cap.
 
-A band of 100 cards and 2,000 rows takes under a second and about 400 MB of memory, or 4 seconds if
-the limit is too high to matter. Time and memory grow with the number of stitches, and also with the
-rows times the limit. If memory runs out, the command exits with 102, unless the system ends it first.
+The largest bands took about this much time and memory, with random motifs of three colors:
+
+| Cards | Rows | Under a limit of 16 | Under a limit that's too high to matter | Files saved |
+|-:|-:|-|-|-|
+| 1 | 10,000 | 0.1 s, 35 MB | 1.5 s, 300 MB | 6 MB |
+| 50 | 10,000 | 2 s, 1 GB | 70 s, 1.2 GB | 250 MB |
+| 500 | 1,000 | 2 s, 1 GB | 10 s, 1 GB | 250 MB |
+| 500,000 | 1 | 9 s, 3 GB | 9 s, 3 GB | 1.3 GB |
+
+If memory runs out, the command exits with 102, unless the system ends it first.
 
 ## What's proved, and what's tested
 Proved, for any cards, motif and limit, whenever planning returns (src/rules.stet has the terms):
@@ -113,7 +120,8 @@ Only tested:
   tried a chart on a real loom.
 - Reading the options and a design, and finding its mistakes. Generated designs are run with and
   without comments, and have to give the same output and files.
-- The line that refuses a band for its size.
+- The line that refuses a band for its size, and that a band at both caps gets saved. test/caps.sh
+  saves one of 50 cards by 10,000 rows, and slow/caps.sh does that under a limit too high to matter.
 - Writing the four files. Tests thread and turn the model's cards by chart.txt alone, and by
   chart.svg alone, going by each chart's own labels, and compare the result with band.svg and with
   all of compromises.txt. They use generated designs of up to 12 cards and 32 rows, one of 101 cards
