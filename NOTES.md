@@ -1,10 +1,5 @@
 # Notes
 
-## Open questions about the spec
-- **How much should slant count?** The spec asks for smooth slants, but ranks plans only by wrong colors and then reversals. So slant decides only between plans that tie on both.
-- **What is twist measured in, and what is the limit?** Here it's a card's forward turns less its backward turns, in quarter turns, from 0 at the start. The weaver chooses one limit for all cards, and it holds in both directions.
-- **What do S and Z mean?** Books disagree. Here they describe the thread's path through the card, so an S card that's turned forward makes a stitch that leans like `/`.
-
 ## Rules that must always hold
 1. Every card moves exactly one quarter turn in every row.
 2. No card's twist ever passes my limit, in either direction, after any row.
@@ -17,6 +12,9 @@
 9. Adding a comment to any line of my design, after a blank, changes nothing that's printed or saved.
 
 ## Other rules
+- Slant decides only between plans that tie on wrong colors and on reversals.
+- Twist is a card's forward turns less its backward turns, in quarter turns, from 0 at the start. One limit is chosen for all cards, and it holds both ways.
+- S and Z describe the thread's path through the card, so an S card turned forward makes a stitch that leans like `/`.
 - A reversal is a turn in the opposite direction to the same card's turn in the row before. The first row has none.
 - Where two turns tie on colors, reversals and slants, the card takes the one that unwinds it, or turns forward if it has no twist. Ties are settled in order, from row 1 up. A band needn't end untwisted.
 - Each chart is enough to weave by alone: it has the threading in the design's symbols, how to set up the cards, and what forward and S mean.

@@ -43,7 +43,8 @@ If a card has many of those, try swapping its S for a Z.
 - `color` gives a symbol, a CSS color as one word, and a name if you like. A symbol is any printable
   ASCII character but `?` and `/`.
 - `A` to `D` give the yarn in that hole of each card, from left to right, and `threading` gives each
-  card's S or Z. An S card turned forward makes a stitch that leans like `/`.
+  card's S or Z. An S card turned forward makes a stitch that leans like `/`. That hasn't been tried
+  on a loom.
 - `motif` comes last. Draw it as the band should look from your seat, so its bottom line is woven
   first. Write `?` where any color will do.
 - Spaces between symbols and blank lines are ignored.
