@@ -10,6 +10,9 @@
 7. A mistake in my design is pointed out and never guessed at, and my design file is never overwritten.
 8. A band of over 10,000 rows or 500,000 stitches is never planned, and asking for one leaves my folder as it was. No band within both caps is refused for its size.
 9. Adding a comment to any line of my design, after a blank, changes nothing that's printed or saved.
+10. With `--arrange`, every card has exactly the threads that I gave it, and a kept card is as I wrote it. For any other, no order of its threads, S or Z, has a better plan within my limit.
+11. Running `arranged.txt` without `--arrange`, with the same limit and repeats, gives the same line of totals and the same four files.
+12. A failed run with `--arrange` never leaves files of two bands. A run without it never touches `arranged.txt`, and may take it as its design.
 
 ## Other rules
 - Slant decides only between plans that tie on wrong colors and on reversals.
@@ -24,5 +27,10 @@
 - A design has to be UTF-8, except in its comments. Otherwise it's refused as a file that can't be read, ahead of any mistake.
 - A card may be asked for a color that it doesn't carry. That's a compromise, and not a mistake in the design.
 - A card with no wrong colors or rough slants is in the list of compromises only if the limit cost it something, such as a reversal made just to unwind.
-- Nothing is saved if the design has a mistake, or if one of the four files or its draft (such as `.chart.txt.draft`) would be the design itself.
-- If one of the four files is write-protected or a symbolic link, none of them is replaced.
+- Nothing is saved if the design has a mistake, or if one of the run's files or its draft (such as `.chart.txt.draft`) would be the design itself. Those are the four files, and with `--arrange`, `arranged.txt` too.
+- If one of the run's files is write-protected or a symbolic link, none of them is replaced.
+- Arrangements whose plans tie go to the card as I wrote it, then to one whose plan turns forward in row 1, then to one with my S or Z, and then to the one whose symbols from A to D come first in ASCII order.
+- A `keep` line is a mistake if its list is empty, or has a number that's no card's, a range that runs backward or any other word. So is a second one. That's so without `--arrange` too, where a sound one changes nothing.
+- A range in a `keep` line has no blanks in it, and may be of one card, as in `3-3`. A card's number is only digits, and may have leading zeros.
+- `arranged.txt` is saved even if no card changed. It spells each color as I did, lists my kept cards in order with neighbors joined into ranges, and has no `keep` line if I kept none.
+- A run without `--arrange` leaves an earlier `arranged.txt` in the folder, even if that's of another band than the four new files.
