@@ -7,7 +7,8 @@ pub data Dye { color: Color, name: Text }
 // The motif's lines as they're drawn, from the top down. A cell is none if any yarn will do.
 pub type Motif = List<List<Yarn?>>
 
-pub data Design { dyes: Map<Yarn, Dye>, cards: List<Card>, motif: Motif }
+// `is_kept` says of each card whether the weaver wants it left as she wrote it.
+pub data Design { dyes: Map<Yarn, Dye>, cards: List<Card>, is_kept: List<Bool>, motif: Motif }
 
 // The line is none if the mistake is that something is missing.
 pub data Mistake { line: Int?, message: Text }
@@ -130,6 +131,40 @@ fn read_cards(lines: Map<Text, Line>, dyes: Map<Yarn, Dye>) -> List<Card> {
   })
 }
 
+// Reads one word of a keep line, such as 9 or 15-16, as the numbers of its first and last cards.
+fn Line.card_range(self, word: Str, card_count: Int) -> (Int, Int) {
+  (start, end) = word.cut('-')
+  numbers = [start, end else start].map(digits => {
+    if digits.is_empty() or not digits.bytes.all(byte => byte.is_digit()) {
+      fail @mistake("expected a card's number or a range such as 1-4, not '{word}'")
+    }
+
+    if digits.to_int() is some(number) and 1 <= number <= card_count { return number }
+    fail @mistake("there is no card {digits}")
+  })
+
+  if numbers[0] > numbers[1] { fail @mistake("the range {word} runs backward") }
+  (numbers[0], numbers[1])
+}
+
+fn read_kept(keep_line: Line?, card_count: Int) -> List<Bool> {
+  var is_kept = List.filled(card_count, false)
+  line = keep_line else return is_kept
+  ranges = line.text.words().map(word => line.card_range(word, card_count))
+  if ranges.is_empty() {
+    fail line.mistake("expected the numbers of the cards to keep")
+  }
+
+  // Each card is marked only once, however many ranges overlap.
+  var marked = 0
+  for (first, last) in ranges.sorted() {
+    for at in max(first - 1, marked)..last { is_kept[at] = true }
+    marked = max(marked, last)
+  }
+
+  is_kept
+}
+
 fn read_motif(lines: [Line], card_count: Int, dyes: Map<Yarn, Dye>) -> Motif {
   var motif = Motif()
   for line in lines {
@@ -153,16 +188,17 @@ pub fn parse(file: [u8]) -> Design {
     (keyword, rest) = line.cut_word()
     match keyword {
       "color" => add_dye(edit dyes, rest)
-      "threading" | "A" | "B" | "C" | "D" => {
+      "threading" | "A" | "B" | "C" | "D" | "keep" => {
         if card_lines.has(keyword) { fail line.mistake("{keyword} is given twice") }
         card_lines[keyword] = rest
       }
-      else => fail line.mistake("expected color, A, B, C, D, threading or motif")
+      else => fail line.mistake("expected color, A, B, C, D, threading, keep or motif")
     }
   }
 
   cards = read_cards(card_lines, dyes)
+  is_kept = read_kept(card_lines.get("keep"), cards.size)
   motif = read_motif(lines[motif_at + 1..], cards.size, dyes)
   if motif.is_empty() { fail lines[motif_at].mistake("the motif has no rows") }
-  Design { dyes, cards, motif }
+  Design { dyes, cards, is_kept, motif }
 }

@@ -1,6 +1,6 @@
 import sim
 import ./loom { card_of }
-import ./samples { random_sample }
+import ./samples { random_sample, sample_of_size }
 
 const sample = """
   // Two cards
@@ -63,7 +63,7 @@ test "mistakes in the colors" {
 }
 
 test "mistakes in the threading" {
-  expect complaint("B ..", "E ..") == "6: expected color, A, B, C, D, threading or motif"
+  expect complaint("B ..", "E ..") == "6: expected color, A, B, C, D, threading, keep or motif"
   expect complaint("B ..", "A ..") == "6: A is given twice"
   expect complaint("B ..", "") == "0: there is no line for hole B"
   expect complaint("B ..", "B .") == "6: found 1 symbol for 2 cards"
@@ -71,6 +71,44 @@ test "mistakes in the threading" {
   expect complaint("SZ", "SX") == "9: a card is threaded S or Z, not 'X'"
   expect complaint("SZ", "") == "9: expected an S or a Z for each card"
   expect complaint("threading SZ", "") == "0: there is no threading line"
+}
+
+fn keep_complaint(list: Str) -> Text { complaint("SZ\n", "SZ\nkeep {list}") }
+
+test "mistakes in the cards to keep" {
+  expect keep_complaint(each("", "// 1")) == "10: expected the numbers of the cards to keep"
+  number = each("0", "3", "99999999999999999999")
+  expect keep_complaint(each("1 {number}", "1-{number}", "{number}-2"))
+    == "10: there is no card {number}"
+  expect keep_complaint("2-1") == "10: the range 2-1 runs backward"
+  expect keep_complaint("1\nkeep 2") == "11: keep is given twice"
+}
+
+test "any other word among the cards to keep is a mistake" {
+  word = each("all", "1,2", "-", "-1", "1-", "+1", "1-+2", "1--2", "1-2-2", "1.0", "1–2", "1//x")
+  expect keep_complaint("1 {word} 2")
+    == "10: expected a card's number or a range such as 1-4, not '{word}'"
+}
+
+test "no card is kept unless the design says so" { expect parse(sample).is_kept == [false, false] }
+
+test "a keep line may come anywhere before the motif, but not in it" {
+  place = each("// Two", "color #", "A #", "threading", "motif")
+  expect parse(sample.replace(place, "keep\t02 // warped\n{place}")).is_kept == [false, true]
+  expect complaint("#?", "keep 2") == "12: found 5 symbols for 2 cards"
+}
+
+type CardNumber = Int where 1 <= it <= 12
+
+test "the kept cards are those in any range, whatever the order or overlap" (
+  first: (CardNumber, CardNumber),
+  others: List<(CardNumber, CardNumber)>,
+) {
+  ranges = (others + [first]).map(((a, b)) => (min(a, b), max(a, b)))
+  words = ranges.map(((a, b)) => if a == b and Sim.below(2) == 0 { "{a}" } else { "{a}-{b}" })
+  file = sample_of_size(cards: 12, lines: 1, repeats: 1, limit: 1).file()
+  expect parse("keep {words.join(" ")}\n{file}").is_kept
+    == List.filled_by(12, at => ranges.any(((a, b)) => a <= at + 1 <= b))
 }
 
 test "mistakes in the motif" {

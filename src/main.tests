@@ -206,6 +206,35 @@ test "a // with no blank before it starts no comment" with scenarios {
   })
 }
 
+const chevrons = """
+  color . ivory
+  color # #a3302a madder red
+  color o gold
+  color = navy
+  A #..##..#
+  B ##....##
+  C .##..##.
+  D ..####..
+  threading SSSSZZZZ
+  keep 7-8 1 8 // already warped
+  motif
+  #..##..#
+  ..####..
+  .##..##.
+  ##....##
+  """
+
+test "a keep line is checked in a plain run, and changes nothing there" with scenarios {
+  with_tool(() => {
+    write_file("band.txt", chevrons.replace("7-8 1 8", "1 7-9"))
+    expect run_command("band.txt out") == refusal(1, "band.txt:10: there is no card 9")
+    write_file("kept", chevrons)
+    write_file("free", chevrons.replace("keep", "// keep"))
+    expect run_command("kept out") == run_command("free fresh")
+    expect files_in("out") == files_in("fresh") and not files_in("out").has(none)
+  })
+}
+
 const one_card = """
   color . ivory
   color # #a3302a madder red
