@@ -2,7 +2,7 @@
 import ./cards { Card, Stitch, Turn, Wish, Yarn }
 import ./designs { Design, Dye }
 import ./motifs
-import ./planner { Limit }
+import ./planner { Cost, Limit }
 import ./rules {
   Score, follows_motif, is_best_plan, is_rough, is_stitch_of, is_within_caps, is_wrong, reverses,
   score_of, twist_after, unwinds_at_ties,
@@ -50,6 +50,17 @@ pub fn Cord.has_rough_slant(self, row: Int) -> Bool {
   claim result == is_rough(@card, @wishes[row], @turns[row])
 
   @wishes[row].slant is some(slant) and slant != @stitches[row].slant
+}
+
+pub fn Cord.cost(self) -> Cost {
+  var cost = Cost {}
+  for row in 0..@stitches.size {
+    if @has_wrong_color(row) { cost.wrong_colors += 1 }
+    if @is_reversal(row) { cost.reversals += 1 }
+    if @has_rough_slant(row) { cost.rough_slants += 1 }
+  }
+
+  cost
 }
 
 // The most twist that the card ever has, in either direction.

@@ -132,3 +132,40 @@ pub fn plan_by_hand(card: Card, wishes: [Wish], limit: Int) -> List<Turn> {
 
   plans[0]
 }
+
+// Threads the card in every way, scores the plan of each, and narrows the best ones down by each of
+// the weaver's preferences in turn.
+pub fn arrange_by_hand(
+  written: Card,
+  wishes: [Wish],
+  limit: Int,
+  plan: fn(Card) -> List<Turn>,
+) -> Card {
+  var cards = Set<Card>()
+  for digits in 0..256 {
+    holes = [0, 2, 4, 6].map(shift => written.holes[(digits >> shift) & 3])
+    if holes.sorted() != written.holes.sorted() { continue }
+    for letter in ["S", "Z"] {
+      cards.add(card_of(letter + holes.map(yarn => "{yarn}").join("")))
+    }
+  }
+
+  var tried = cards.map(card => {
+    turns = plan(card)
+    score = score_by_hand(card, wishes, turns, limit) else panic("a plan passes the limit")
+    Tried { card, score, first_turn: turns[0] }
+  })
+
+  best = tried.map(one => one.score).sorted()[0]
+  prefer(edit tried, one => one.score == best)
+  prefer(edit tried, one => one.card == written)
+  prefer(edit tried, one => one.first_turn == :forward)
+  prefer(edit tried, one => one.card.threading == written.threading)
+  tried.sorted_by(one => one.card.holes.map(yarn => Int(yarn)))[0].card
+}
+
+data Tried { card: Card, score: (Int, Int, Int), first_turn: Turn }
+
+fn prefer(edit tried: List<Tried>, is_preferred: fn(Tried) -> Bool) {
+  if tried.any(is_preferred) { tried.retain(is_preferred) }
+}

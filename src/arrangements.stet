@@ -1,0 +1,72 @@
+// Chooses how to thread each card: the order of its four threads, and S or Z.
+import ./bands { Band, Cord }
+import ./cards { Card, Yarn }
+import ./planner { Cost }
+
+// Returns one of the 24 orders of four threads. Its number picks one of the four for hole A, one of
+// the other three for B, and one of the last two for C.
+fn reordered(threads: [Yarn; 4], order: Int) -> [Yarn; 4] {
+  require 0 <= order < 24
+
+  var holes = threads
+  holes.swap(0, order / 6)
+  holes.swap(1, 1 + order / 2 % 3)
+  holes.swap(2, 2 + order % 2)
+  holes
+}
+
+// Lists each different way to thread a card once. There are fewer than 48 if it has a yarn twice.
+fn arrangements_of(card: Card) -> List<Card> {
+  var found = List<Card>()
+  for order in 0..24 {
+    holes = reordered(card.holes, order)
+    found.push_unique(Card { threading: :s, holes })
+    found.push_unique(Card { threading: :z, holes })
+  }
+
+  found
+}
+
+// The arrangement of least rank is chosen. Ranks are compared field by field, in this order.
+data Rank {
+  cost: Cost,
+  is_changed: Bool,
+  starts_backward: Bool,
+  is_flipped: Bool,
+  holes: [Yarn; 4],
+}
+
+Rank is Ordered
+
+fn Rank.of(cord: Cord, written: Card) -> Rank {
+  Rank {
+    cost: cord.cost(),
+    is_changed: cord.card != written,
+    starts_backward: cord.turns[0] == :backward,
+    is_flipped: cord.card.threading != written.threading,
+    holes: cord.card.holes,
+  }
+}
+
+fn best_cord(written: Cord) -> Cord {
+  var best = written, best_rank = Rank.of(written, written.card)
+  for card in arrangements_of(written.card) {
+    cord = Cord(card, written.wishes, written.limit)
+    rank = Rank.of(cord, written.card)
+    if rank < best_rank {
+      best = cord
+      best_rank = rank
+    }
+  }
+
+  best
+}
+
+// Plans the band again, with the best arrangement of each card that isn't kept.
+pub fn arrange(written: Band, is_kept: [Bool]) -> Band {
+  cords = List.filled_by(written.cords.size, at => {
+    if is_kept[at] { written.cords[at] } else { best_cord(written.cords[at]) }
+  })
+
+  Band { dyes: written.dyes, cords, rows: written.rows, limit: written.limit }
+}
