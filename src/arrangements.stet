@@ -1,6 +1,7 @@
 // Chooses how to thread each card: the order of its four threads, and S or Z.
 import ./bands { Band, Cord }
 import ./cards { Card, Yarn }
+import ./compromises
 import ./planner { Cost }
 
 // Returns one of the 24 orders of four threads. Its number picks one of the four for hole A, one of
@@ -69,4 +70,21 @@ pub fn arrange(written: Band, is_kept: [Bool]) -> Band {
   })
 
   Band { dyes: written.dyes, cords, rows: written.rows, limit: written.limit }
+}
+
+fn describe_card(card: Card) -> Text {
+  [a, b, c, d] = card.holes
+  "{a}{b}{c}{d} {card.threading.letter}"
+}
+
+pub fn describe_changes(written: Band, arranged: Band) -> Text {
+  var changes = ""
+  for at, cord in arranged.cords {
+    before = written.cords[at].card
+    if cord.card == before { continue }
+    changes.add("\nCard {at + 1}: {describe_card(before)} becomes {describe_card(cord.card)}")
+  }
+
+  if changes.is_empty() { return "No card was rearranged." }
+  "As written: {compromises.totals(written)}.{changes}"
 }

@@ -100,9 +100,11 @@ fn CardCompromises.lines(self, band: Band, cord: Cord) -> List<Text> {
   lines
 }
 
+pub fn totals(band: Band) -> Text { describe_cost(total_cost(band)) }
+
 pub fn summary(band: Band) -> Text {
   size = "{band.cords.size.with_noun("card", "cards")}, {band.rows.with_noun("row", "rows")}"
-  "{size}: {describe_cost(total_cost(band))}."
+  "{size}: {totals(band)}."
 }
 
 pub fn write(band: Band) -> Text {

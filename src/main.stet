@@ -1,9 +1,10 @@
-// bands DESIGN FOLDER [--limit N] [--repeat N]
+// bands DESIGN FOLDER [--limit N] [--repeat N] [--arrange]
 //
 // Reads a design, plans the band, and saves what the weaver needs in the folder.
 import cli
 import io
 import system
+import ./arrangements
 import ./band_picture
 import ./bands { Band }
 import ./chart_picture
@@ -27,10 +28,15 @@ data Options {
   folder: cli.File,     // where to save the band, the chart and the compromises
   limit: Limit = 16,    // the most twist that a card may build up, in quarter turns
   repeat: Repeats = 1,  // how many times to weave the motif
+  arrange: Bool,        // choose the order of each card's threads, and its S or Z
 }
 
 Options is cli.Cli {
-  design as "DESIGN", folder as "FOLDER", limit as "-l --limit N", repeat as "-r --repeat N"
+  design as "DESIGN",
+  folder as "FOLDER",
+  limit as "-l --limit N",
+  repeat as "-r --repeat N",
+  arrange as "-a --arrange"
 }
 
 type Repeats = Int where it >= 1, "has to be at least 1"
@@ -164,6 +170,14 @@ fn check_writable(path: Path) {
   _ = io.open_to_write(path, create: false) catch io.Error { reason: :missing, .. } {}
 }
 
+fn save_and_report(outputs: [Output], report: Str, options: Options) {
+  save(outputs, options.folder.path(), options.design.path()) catch io.Error(e) {
+    fail Failure { exit_code: not_saved, message: e.unquoted() }
+  }
+
+  Console.print(report)
+}
+
 fn run(options: Options) {
   // The band is planned for the weaver's own design, repeats and limit.
   claim before bands.plan(design, rows, limit) {
@@ -186,12 +200,14 @@ fn run(options: Options) {
 
   design = read_design(options.design.path(), options.design.text())
   check_size(design, options.repeat)
-  band = bands.plan(design, design.motif.size * options.repeat, options.limit)
-  save(outputs_for(band), options.folder.path(), options.design.path()) catch io.Error(e) {
-    fail Failure { exit_code: not_saved, message: e.unquoted() }
+  written = bands.plan(design, design.motif.size * options.repeat, options.limit)
+  if options.arrange {
+    band = arrangements.arrange(written, design.is_kept)
+    report = "{compromises.summary(band)}\n{arrangements.describe_changes(written, band)}"
+    save_and_report(outputs_for(band), report, options)
+  } else {
+    save_and_report(outputs_for(written), compromises.summary(written), options)
   }
-
-  Console.print(compromises.summary(band))
 }
 
 fn main() -> u8 {

@@ -3,7 +3,7 @@ import file_details
 import sim
 import server/scenarios { CommandResult, main_host, read_file, run_command, write_file }
 import ./cards { Card, Turn, Wish }
-import ./loom { best_of_every_plan, plan_by_hand, score_by_hand, weave_by_hand }
+import ./loom { arrange_by_hand, best_of_every_plan, plan_by_hand, score_by_hand, weave_by_hand }
 import ./readers {
   KeyEntry, PicturedStitch, read_band_picture, read_chart_picture, read_text_chart,
 }
@@ -639,5 +639,165 @@ test "the files are right for a band of over 100 rows, with a twist of over 100"
     expect read_text_chart(saved("chart.txt")).columns.any(column => column.most > 100)
     check_text_chart(sample)
     check_chart_picture(sample)
+  })
+}
+
+const four_colors = "color . ivory\ncolor # #a3302a madder red\ncolor o gold\ncolor = navy\n"
+
+const rings = four_colors + """
+  A =......=
+  B =oooooo=
+  C ========
+  D =######=
+  threading SSSSSSSZ
+  motif
+  =.o##o.=
+  =o#==#o=
+  =#=..=#=
+  ==.oo.==
+  ==.oo.==
+  =#=..=#=
+  =o#==#o=
+  =.o##o.=
+  """
+
+test "arranging prints both totals, and each card that changed" with scenarios {
+  with_tool(() => {
+    write_file("band.txt", rings)
+    expect run_command("band.txt out --arrange --repeat 3") == CommandResult {
+      stdout: """
+        8 cards, 24 rows: 0 wrong colors, 32 reversals, 4 rough slants.
+        As written: 48 wrong colors, 60 reversals, 46 rough slants.
+        Card 2: .o=# S becomes .o#= Z
+        Card 3: .o=# S becomes o#=. Z
+        Card 4: .o=# S becomes #=.o Z
+        Card 5: .o=# S becomes #=.o S
+        Card 6: .o=# S becomes o#=. S
+        Card 7: .o=# S becomes .o#= S
+
+        """,
+    }
+  })
+}
+
+test "kept cards aren't arranged" with scenarios {
+  with_tool(() => {
+    write_file("band.txt", chevrons)
+    expect run_command("band.txt out -a --repeat 4") == CommandResult {
+      stdout: """
+        8 cards, 16 rows: 24 wrong colors, 0 reversals, 0 rough slants.
+        As written: 64 wrong colors, 0 reversals, 0 rough slants.
+        Card 2: .##. S becomes ##.. S
+        Card 3: ..## S becomes .##. S
+        Card 4: #..# S becomes ..## S
+        Card 5: #..# Z becomes ..## Z
+        Card 6: ..## Z becomes .##. Z
+
+        """,
+    }
+  })
+}
+
+test "cards are arranged for the weaver's own limit" with scenarios {
+  design = four_colors + "A o\nB .\nC #\nD .\nthreading S\nmotif\no\n.\no\n#"
+  with_tool(() => {
+    write_file("band.txt", design)
+    expect run_command("band.txt out --arrange --limit 2") == CommandResult {
+      stdout: """
+        1 card, 4 rows: 1 wrong color, 1 reversal, 0 rough slants.
+        As written: 2 wrong colors, 1 reversal, 0 rough slants.
+        Card 1: o.#. S becomes #.o. S
+
+        """,
+    }
+  })
+}
+
+test "a card is changed only if that gives a better plan" with scenarios {
+  design = four_colors + "A o..\nB ###\nC .oo\nD .==\nthreading ZSZ\nmotif\n???\n.=?\n#??\no=o"
+  with_tool(() => {
+    write_file("band.txt", design)
+    expect run_command("band.txt out --arrange") == CommandResult {
+      stdout: """
+        3 cards, 4 rows: 0 wrong colors, 2 reversals, 0 rough slants.
+        As written: 1 wrong color, 2 reversals, 0 rough slants.
+        Card 3: .#o= Z becomes o#.= Z
+
+        """,
+    }
+  })
+}
+
+test "arranging says so if no card changed" with scenarios {
+  design = four_colors + "A .o\nB ##\nC #.\nD .=\nthreading SZ\nmotif\n.o\n##\n#.\n.="
+  with_tool(() => {
+    write_file("band.txt", design)
+    expect run_command("band.txt out --arrange --repeat 2") == CommandResult {
+      stdout: """
+        2 cards, 8 rows: 0 wrong colors, 0 reversals, 0 rough slants.
+        No card was rearranged.
+
+        """,
+    }
+  })
+}
+
+test "the number of a changed card has no comma" with scenarios {
+  plain = ".".repeat(1000)
+  holes = "A {plain}.\nB {plain}#\nC {plain}.\nD {plain}.\n"
+  with_tool(() => {
+    write_file("band.txt", "{four_colors}{holes}threading {"S".repeat(1001)}\nmotif\n{plain}#")
+    expect run_command("band.txt out -a") == CommandResult {
+      stdout: """
+        1,001 cards, 1 row: 0 wrong colors, 0 reversals, 0 rough slants.
+        As written: 1 wrong color, 0 reversals, 0 rough slants.
+        Card 1001: .#.. S becomes #... S
+
+        """,
+    }
+  })
+}
+
+test "a band that's too large isn't arranged" with scenarios {
+  with_tool(() => {
+    expect run_command("arrow out -a -r 2501") == too_many_repeats("2,500")
+  })
+}
+
+fn spelled(card: Card) -> Text {
+  "{card.holes.map(yarn => "{yarn}").join("")} {card.threading.name.upper_ascii()}"
+}
+
+test "all that's printed and saved describes the best arrangement" (design: SmallDesign)
+    with scenarios {
+  written = design.sample()
+  kept = Sim.below(3)
+  var arranged = copy written, changes = ""
+  for at, wishes in written.wishes() {
+    if at == kept { continue }
+    before = written.cards[at]
+    after = arrange_by_hand(before, wishes, written.limit, card => {
+      planner.best_turns(card, wishes, written.limit)
+    })
+
+    arranged.cards[at] = after
+    if after != before {
+      changes.add("Card {at + 1}: {spelled(before)} becomes {spelled(after)}\n")
+    }
+  }
+
+  with_tool(() => {
+    as_written = run_on(written).stdout.cut(':').1 else panic("no totals were printed")
+    totals = run_on(arranged).stdout
+    write_file("design", "keep {kept + 1}\n{written.file()}")
+    ran = run_command("design chosen -a -l {written.limit} -r {written.repeats}")
+    rest = if changes == "" {
+      "No card was rearranged.\n"
+    } else {
+      "As written:{as_written}{changes}"
+    }
+
+    expect ran == CommandResult { stdout: totals + rest }
+    expect files_in("chosen") == files_in("out")
   })
 }
