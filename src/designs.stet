@@ -1,8 +1,10 @@
-// Reads a weaver's design: her colors, her threading and her motif. README.md has the format.
+// Reads and writes a weaver's design: her colors, her threading and her motif. README.md has the
+// format.
 import colors { Color }
 import ./cards { Card, Threading, Yarn, hole_names }
 
-pub data Dye { color: Color, name: Text }
+// The spelling is the word that the weaver wrote for the color, such as navy or #1b2a49.
+pub data Dye { color: Color, spelling: Text, name: Text }
 
 // The motif's lines as they're drawn, from the top down. A cell is none if any yarn will do.
 pub type Motif = List<List<Yarn?>>
@@ -98,7 +100,11 @@ fn add_dye(edit dyes: Map<Yarn, Dye>, line: Line) {
     if dye.color == color { fail line.mistake("'{other}' is already this color") }
   }
 
-  dyes[symbol] = Dye { color, name: if name.text.is_empty() { value } else { name.text } }
+  dyes[symbol] = Dye {
+    color,
+    spelling: value,
+    name: if name.text.is_empty() { value } else { name.text },
+  }
 }
 
 fn read_threadings(line: Line) -> List<Threading> {
@@ -201,4 +207,47 @@ pub fn parse(file: [u8]) -> Design {
   motif = read_motif(lines[motif_at + 1..], cards.size, dyes)
   if motif.is_empty() { fail lines[motif_at].mistake("the motif has no rows") }
   Design { dyes, cards, is_kept, motif }
+}
+
+fn color_line(yarn: Yarn, dye: Dye) -> Text {
+  "color {yarn} {dye.spelling}{if dye.name == dye.spelling { "" } else { " {dye.name}" }}"
+}
+
+// Lists the kept cards, with neighbors joined into ranges.
+fn kept_words(is_kept: [Bool]) -> List<Text> {
+  var words = List<Text>(), first = 1
+  for run in is_kept.chunks_by(kept => kept) {
+    last = first + run.size - 1
+    if run[0] {
+      words.push(if first == last { "{first}" } else { "{first}-{last}" })
+    }
+
+    first = last + 1
+  }
+
+  words
+}
+
+// Lays a design out as the examples are, so that each card's holes are above its S or Z.
+pub fn write(design: Design) -> Text {
+  var card_lines = List<Text>()
+  for hole, name in hole_names {
+    card_lines.push("{name}         {design.cards.map(card => "{card.holes[hole]}").join("")}")
+  }
+
+  card_lines.push("threading {design.cards.map(card => card.threading.letter).join("")}")
+  if design.is_kept.has(true) {
+    card_lines.push("keep {kept_words(design.is_kept).join(" ")}")
+  }
+
+  motif_lines = design.motif.map(line => line.map(cell => "{cell else '?'}").join(""))
+  """
+    {design.dyes.map((yarn, dye) => color_line(yarn, dye)).join("\n")}
+
+    {card_lines.join("\n")}
+
+    motif
+    {motif_lines.join("\n")}
+
+    """
 }

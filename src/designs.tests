@@ -22,8 +22,10 @@ test "a design is read" {
   design = parse(sample)
   expect design.cards == [card_of("S#..#"), card_of("Z..##")]
   expect design.motif == [[some('#'), none], [some('.'), some('#')]]
-  expect design.dyes.get('#') == Dye { color: colors.rgb(0x8b, 0x1e, 0x2d), name: "madder red" }
-  expect design.dyes.get('.') == Dye { color: colors.rgb(255, 255, 240), name: "ivory" }
+  expect design.dyes.get('#')
+    == Dye { color: colors.rgb(0x8b, 0x1e, 0x2d), spelling: "#8b1e2d", name: "madder red" }
+  expect design.dyes.get('.')
+    == Dye { color: colors.rgb(255, 255, 240), spelling: "ivory", name: "ivory" }
 }
 
 test "a file from a Windows editor reads the same" {
@@ -152,4 +154,50 @@ test "a slip in any hole's line or motif line is pointed out on that line" (seed
 
     expect parse(damaged.join("\n")) fails Mistake { line: at + 1, .. }
   }
+}
+
+test "a design is written out for editing, without its comments" {
+  expect write(parse("keep 2 1 // warped\n{sample}")) == """
+    color . ivory
+    color # #8b1e2d madder red
+
+    A         #.
+    B         ..
+    C         .#
+    D         ##
+    threading SZ
+    keep 1-2
+
+    motif
+    #?
+    .#
+
+    """
+}
+
+expect kept_words([true, false, true, true, true, false, false, true]) == ["1", "3-5", "8"]
+
+// A Map's order is no part of its equality, but the charts list the colors in order.
+fn check_reads_back(design: Design) {
+  again = parse(write(design))
+  expect again == design and again.dyes.keys() == design.dyes.keys()
+}
+
+test "a design that's written out reads back the same" (seed: u32) {
+  var design = parse(random_sample(seed).file())
+  design.is_kept = design.cards.map(_ => Sim.below(2) == 0)
+  check_reads_back(design)
+}
+
+test "any color line that can be read is written so that it reads back" (name: Text) {
+  value = sim.one_of(["navy", "NAVY", "#123", "rgb(1,2,3)", "hsl(10,20%,30%)"])
+  start = sim.one_of(["", " ", " {value}", "\t/", " a//", " a \t b", " \u{a0}//"])
+  line = "color {Char(u8(33 + Sim.below(94)))} {value}{start}{name}"
+  check_reads_back(parse("{line}\n{sample}") catch _ { return })
+}
+
+test "a motif whose lines spell a keyword reads back" {
+  colors = "color m red\ncolor o tan\ncolor t navy\ncolor i gold\ncolor f gray\n"
+  holes = "A motif\nB motif\nC motif\nD motif\nthreading SSSSS\n"
+  check_reads_back(parse("{colors}{holes}motif\nm o t i f"))
 }
