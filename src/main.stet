@@ -91,6 +91,13 @@ fn outputs_for(band: Band) -> List<Output> {
   ]
 }
 
+fn arranged_outputs_for(band: Band, written: Design) -> List<Output> {
+  arranged = Design { ..written, cards: band.cords.map(cord => cord.card) }
+  var outputs = outputs_for(band)
+  outputs.push(Output { name: "arranged.txt", contents: designs.write(arranged) })
+  outputs
+}
+
 // A picture beside another band's chart would mislead the weaver. So this writes a draft of each
 // file, then removes all the old files, and only then gives the drafts their names.
 fn save(outputs: [Output], folder: Path, design: Path) {
@@ -204,7 +211,7 @@ fn run(options: Options) {
   if options.arrange {
     band = arrangements.arrange(written, design.is_kept)
     report = "{compromises.summary(band)}\n{arrangements.describe_changes(written, band)}"
-    save_and_report(outputs_for(band), report, options)
+    save_and_report(arranged_outputs_for(band, design), report, options)
   } else {
     save_and_report(outputs_for(written), compromises.summary(written), options)
   }

@@ -801,3 +801,130 @@ test "all that's printed and saved describes the best arrangement" (design: Smal
     expect files_in("chosen") == files_in("out")
   })
 }
+
+test "arranged.txt has the new threading, the kept cards and the motif once" with scenarios {
+  with_tool(() => {
+    write_file("band.txt", chevrons)
+    expect run_command("band.txt out -a --repeat 4").exit_code == 0
+    expect saved("arranged.txt") == """
+      color . ivory
+      color # #a3302a madder red
+      color o gold
+      color = navy
+
+      A         ##.....#
+      B         ###..###
+      C         ..#####.
+      D         ...##...
+      threading SSSSZZZZ
+      keep 1 7-8
+
+      motif
+      #..##..#
+      ..####..
+      .##..##.
+      ##....##
+
+      """
+  })
+}
+
+test "arranged.txt can be planned, but not arranged into its own folder" with scenarios {
+  totals = "8 cards, 24 rows: 0 wrong colors, 32 reversals, 4 rough slants.\n"
+  with_tool(() => {
+    write_file("band.txt", rings)
+    expect run_command("band.txt out --arrange --repeat 3").exit_code == 0
+    earlier = five_files_in("out")
+    expect run_command("out/arranged.txt {each("again", "out")} --repeat 3")
+      == CommandResult { stdout: totals }
+    expect run_command("out/arranged.txt out --arrange")
+      == refusal(2, "saving arranged.txt would overwrite the design")
+    expect five_files_in("out") == earlier
+  })
+}
+
+test "arranged.txt gives the same totals and files, and can't be bettered" (seed: u32)
+    with scenarios {
+  sample = random_sample(seed)
+  options = "-l {sample.limit} -r {sample.repeats}"
+  keep = sim.one_of(["", "keep 1", "keep 1-{1 + Sim.below(sample.cards.size)}"])
+  with_tool(() => {
+    write_file("design", "{keep}\n{sample.file()}")
+    totals = "{run_command("design out -a {options}").stdout.cut('\n').0}\n"
+    expect run_command("out/arranged.txt plain {options}") == CommandResult { stdout: totals }
+    expect files_in("plain") == files_in("out")
+    expect run_command("out/arranged.txt twice -a {options}")
+      == CommandResult { stdout: "{totals}No card was rearranged.\n" }
+    expect five_files_in("twice") == five_files_in("out")
+  })
+}
+
+fn five_files_in(folder: Str) -> List<Text?> {
+  files_in(folder) + [read_file("{folder}/arranged.txt")]
+}
+
+fn has_none_of_five_drafts(folder: Str) -> Bool {
+  has_no_drafts(folder) and read_file("{folder}/.arranged.txt.draft") is none
+}
+
+test "only a run that arranges minds a design named as arranged.txt or its draft" with scenarios {
+  name = each("arranged.txt", ".arranged.txt.draft")
+  with_tool(() => {
+    write_file("out/{name}", arrow)
+    expect run_command("out/{name} out -a")
+      == refusal(2, "saving arranged.txt would overwrite the design")
+    expect files_in("out").all(file => file is none)
+    expect run_command("out/{name} out").exit_code == 0 and saved(name) == arrow
+  })
+}
+
+test "a plain run neither makes arranged.txt nor replaces it" with scenarios {
+  with_tool(() => {
+    expect run_command("arrow out").exit_code == 0 and read_file("out/arranged.txt") is none
+    write_file("out/arranged.txt", "mine")
+    expect run_command("arrow out -r 2").exit_code == 0 and saved("arranged.txt") == "mine"
+  })
+}
+
+test "a write-protected arranged.txt stops only a run that arranges" with scenarios {
+  with_tool(() => {
+    write_file("band.txt", chevrons)
+    expect run_command("arrow out -a").exit_code == 0
+    earlier = five_files_in("out")
+    main_host().edit_disk(disk => {
+      with Fs, Disk, FileInfo, FileControl = edit disk {
+        file_details.chmod("out/arranged.txt", 0o444)
+      }
+    })
+
+    expect run_command("band.txt out -a") == refusal(3, "out/arranged.txt: access is denied")
+    expect five_files_in("out") == earlier and has_none_of_five_drafts("out")
+    expect run_command("band.txt out").exit_code == 0
+  })
+}
+
+test "whatever fails in arranging, all five files are of one band, and the next run mends them"
+    with scenarios {
+  with_tool(() => {
+    write_file("band.txt", one_card)
+    expect run_command("arrow out -a").exit_code == 0
+    expect run_command("band.txt fresh -a").exit_code == 0
+    earlier = five_files_in("out")
+    later = five_files_in("fresh")
+
+    ran = simulate(() => run_command("band.txt out -a"))
+
+    found = five_files_in("out")
+    expect has_only(found, earlier) or has_only(found, later)
+    if ran.exit_code == 0 { expect found == later }
+    expect run_command("band.txt out -a").exit_code == 0
+    expect five_files_in("out") == later and has_none_of_five_drafts("out")
+  })
+}
+
+test "two runs that arrange at once leave the files of one band" with scenarios {
+  with_tool(() => {
+    write_file("band.txt", one_card)
+    scenarios.check_concurrent("arrow out -a", "band.txt out -a")
+  })
+}

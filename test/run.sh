@@ -43,6 +43,23 @@ cp design linked/mine
 ln -s mine linked/chart.txt
 expect_exit 2 "$PROGRAM" linked/mine linked
 cmp design linked/mine
+mv linked/chart.txt linked/arranged.txt
+expect_exit 2 "$PROGRAM" linked/mine linked --arrange
+cmp design linked/mine
+
+# Only a run that arranges minds a link named arranged.txt, wherever that leads.
+for target in mine nowhere ../design; do
+  rm -rf five
+  mkdir five
+  echo notes > five/mine
+  ln -s "$target" five/arranged.txt
+  expect_exit 3 "$PROGRAM" design five --arrange
+  expect_text err arranged.txt
+  test "$(ls -A five | tr '\n' ' ')" = 'arranged.txt mine '
+  expect_exit 0 "$PROGRAM" design five
+  test "$(readlink five/arranged.txt)" = "$target"
+  test "$(cat five/mine)" = notes
+done
 
 expect_exit 0 "$PROGRAM" --help
 expect_text out usage
