@@ -1,6 +1,7 @@
 // Chooses how to thread each card: the order of its four threads, and S or Z.
+import parallel
 import ./bands { Band, Cord }
-import ./cards { Card, Yarn }
+import ./cards { Card, Turn, Yarn }
 import ./compromises
 import ./planner { Cost }
 
@@ -39,21 +40,38 @@ data Rank {
 
 Rank is Ordered
 
-fn Rank.of(cord: Cord, written: Card) -> Rank {
+fn Rank.new(card: Card, cost: Cost, first_turn: Turn, written: Card) -> Rank {
   Rank {
-    cost: cord.cost(),
-    is_changed: cord.card != written,
-    starts_backward: cord.turns[0] == :backward,
-    is_flipped: cord.card.threading != written.threading,
-    holes: cord.card.holes,
+    cost,
+    is_changed: card != written,
+    starts_backward: first_turn == :backward,
+    is_flipped: card.threading != written.threading,
+    holes: card.holes,
   }
 }
 
+fn rank_of(cord: Cord, written: Card) -> Rank {
+  Rank(cord.card, cord.cost(), cord.turns[0], written)
+}
+
+// An arrangement, and a rank that no plan for it can beat under any limit.
+data Candidate { card: Card, bound: Rank }
+
+fn Candidate.new(card: Card, written: Cord) -> Candidate {
+  least_cost = planner.cost_without_limit(card, written.wishes)
+  Candidate { card, bound: Rank(card, least_cost, :forward, written.card) }
+}
+
+// A plan takes far longer to find than a bound, above all under a high limit. So the most promising
+// arrangements are planned first, and most of the others needn't be.
 fn best_cord(written: Cord) -> Cord {
-  var best = written, best_rank = Rank.of(written, written.card)
-  for card in arrangements_of(written.card) {
-    cord = Cord(card, written.wishes, written.limit)
-    rank = Rank.of(cord, written.card)
+  var candidates = arrangements_of(written.card).map(card => Candidate(card, written))
+  candidates.sort_by(candidate => candidate.bound)
+  var best = written, best_rank = rank_of(written, written.card)
+  for candidate in candidates {
+    if candidate.card == written.card or best_rank <= candidate.bound { continue }
+    cord = Cord(candidate.card, written.wishes, written.limit)
+    rank = rank_of(cord, written.card)
     if rank < best_rank {
       best = cord
       best_rank = rank
@@ -65,7 +83,7 @@ fn best_cord(written: Cord) -> Cord {
 
 // Plans the band again, with the best arrangement of each card that isn't kept.
 pub fn arrange(written: Band, is_kept: [Bool]) -> Band {
-  cords = List.filled_by(written.cords.size, at => {
+  cords = parallel.filled_by(written.cords.size, at => {
     if is_kept[at] { written.cords[at] } else { best_cord(written.cords[at]) }
   })
 
