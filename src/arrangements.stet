@@ -1,9 +1,15 @@
 // Chooses how to thread each card: the order of its four threads, and S or Z.
+part proofs/arrangements
+
 import parallel
 import ./bands { Band, Cord }
 import ./cards { Card, Turn, Yarn }
 import ./compromises
-import ./planner { Cost }
+import ./planner { Cost, scored }
+import ./rules {
+  Outcome, beats_card, has_same_threads, is_best_arrangement, is_no_worse, is_preferred, is_tie_at,
+  outcome_of, score_of, stays_within,
+}
 
 // Returns one of the 24 orders of four threads. Its number picks one of the four for hole A, one of
 // the other three for B, and one of the last two for C.
@@ -19,11 +25,27 @@ fn reordered(threads: [Yarn; 4], order: Int) -> [Yarn; 4] {
 
 // Lists each different way to thread a card once. There are fewer than 48 if it has a yarn twice.
 fn arrangements_of(card: Card) -> List<Card> {
+  claim every other in result { has_same_threads(other, card) }
+  claim every other: Card {
+    if has_same_threads(other, card) { result.has(other) }
+  }
+
   var found = List<Card>()
   for order in 0..24 {
+    invariant every done in 0..order {
+      found.has(Card { threading: :s, holes: reordered(card.holes, done) })
+        and found.has(Card { threading: :z, holes: reordered(card.holes, done) })
+    }
+
     holes = reordered(card.holes, order)
     found.push_unique(Card { threading: :s, holes })
     found.push_unique(Card { threading: :z, holes })
+  }
+
+  prove every other: Card {
+    if has_same_threads(other, card) { found.has(other) }
+  } by {
+    no_order_is_missed(card, other)
   }
 
   found
@@ -51,6 +73,9 @@ fn Rank.new(card: Card, cost: Cost, first_turn: Turn, written: Card) -> Rank {
 }
 
 fn rank_of(cord: Cord, written: Card) -> Rank {
+  require cord.turns.size > 0
+  claim is_rank_of(result, outcome(cord), written)
+
   Rank(cord.card, cord.cost(), cord.turns[0], written)
 }
 
@@ -58,6 +83,8 @@ fn rank_of(cord: Cord, written: Card) -> Rank {
 data Candidate { card: Card, bound: Rank }
 
 fn Candidate.new(card: Card, written: Cord) -> Candidate {
+  claim result.card == card and is_sound(result, written)
+
   least_cost = planner.cost_without_limit(card, written.wishes)
   Candidate { card, bound: Rank(card, least_cost, :forward, written.card) }
 }
@@ -65,13 +92,26 @@ fn Candidate.new(card: Card, written: Cord) -> Candidate {
 // A plan takes far longer to find than a bound, above all under a high limit. So the most promising
 // arrangements are planned first, and most of the others needn't be.
 fn best_cord(written: Cord) -> Cord {
+  require written.turns.size > 0
+  claim result.wishes == written.wishes and result.limit == written.limit
+  claim has_same_threads(result.card, written.card)
+  claim is_best_arrangement(outcome(result), written.card, written.wishes, written.limit)
+
   var candidates = arrangements_of(written.card).map(card => Candidate(card, written))
   candidates.sort_by(candidate => candidate.bound)
   var best = written, best_rank = rank_of(written, written.card)
-  for candidate in candidates {
+  proof own_plan_is_preferred(written, written.card)
+  for at, candidate in candidates {
+    invariant best.wishes == written.wishes and best.limit == written.limit
+    invariant has_same_threads(best.card, written.card)
+    invariant is_rank_of(best_rank, outcome(best), written.card)
+    invariant beats(best_rank, written.card, written)
+    invariant every done in candidates[..at] { beats(best_rank, done.card, written) }
+
     if candidate.card == written.card or best_rank <= candidate.bound { continue }
     cord = Cord(candidate.card, written.wishes, written.limit)
     rank = rank_of(cord, written.card)
+    proof own_plan_is_preferred(cord, written.card)
     if rank < best_rank {
       best = cord
       best_rank = rank
@@ -83,6 +123,26 @@ fn best_cord(written: Cord) -> Cord {
 
 // Plans the band again, with the best arrangement of each card that isn't kept.
 pub fn arrange(written: Band, is_kept: [Bool]) -> Band {
+  claim result.cords.size == written.cords.size
+  claim result.rows == written.rows and result.limit == written.limit
+  claim every at, cord in result.cords {
+    before = written.cords[at]
+    cord.wishes == before.wishes
+      and cord.limit == before.limit
+      and has_same_threads(cord.card, before.card)
+      and if is_kept[at] {
+        cord == before
+      } else {
+        is_best_arrangement(outcome(cord), before.card, before.wishes, before.limit)
+      }
+  }
+
+  // The weaver never gets a worse card than she wrote, or rethreads one for no gain.
+  claim every at, cord in result.cords {
+    before = written.cords[at]
+    cord.card == before.card or not is_no_worse(before.score(), cord.score())
+  }
+
   cords = parallel.filled_by(written.cords.size, at => {
     if is_kept[at] { written.cords[at] } else { best_cord(written.cords[at]) }
   })

@@ -2,7 +2,7 @@
 import ./cards { Card, Stitch, Turn, Wish, Yarn }
 import ./designs { Design, Dye }
 import ./motifs
-import ./planner { Cost, Limit }
+import ./planner { Cost, Limit, scored }
 import ./rules {
   Score, follows_motif, is_best_plan, is_rough, is_stitch_of, is_within_caps, is_wrong, reverses,
   score_of, twist_after, unwinds_at_ties,
@@ -53,8 +53,12 @@ pub fn Cord.has_rough_slant(self, row: Int) -> Bool {
 }
 
 pub fn Cord.cost(self) -> Cost {
+  claim scored(result) == @score()
+
   var cost = Cost {}
   for row in 0..@stitches.size {
+    invariant scored(cost) == score_of(@card, @wishes, @turns, row)
+
     if @has_wrong_color(row) { cost.wrong_colors += 1 }
     if @is_reversal(row) { cost.reversals += 1 }
     if @has_rough_slant(row) { cost.rough_slants += 1 }

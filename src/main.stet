@@ -92,6 +92,12 @@ fn outputs_for(band: Band) -> List<Output> {
 }
 
 fn arranged_outputs_for(band: Band, written: Design) -> List<Output> {
+  claim before designs.write(design) {
+    identical(design, Design { ..written, cards: design.cards })
+      and design.cards.size == band.cords.size
+      and every at, cord in band.cords { design.cards[at] == cord.card }
+  }
+
   arranged = Design { ..written, cards: band.cords.map(cord => cord.card) }
   var outputs = outputs_for(band)
   outputs.push(Output { name: "arranged.txt", contents: designs.write(arranged) })
@@ -200,6 +206,22 @@ fn run(options: Options) {
 
   claim every read_design returned design {
     if not is_within_caps(design, options.repeat) { fails Failure { exit_code: 2, .. } }
+  }
+
+  // It's that band that's arranged, around her own kept cards, and only if she asks.
+  claim before arrangements.arrange(band, is_kept) {
+    options.arrange
+      and bands.plan returned band
+      and every read_design returned design { is_kept == design.is_kept }
+  }
+
+  claim before outputs_for(band) {
+    if options.arrange { arrangements.arrange returned band } else { bands.plan returned band }
+  }
+
+  // arranged.txt is saved exactly when she asks to arrange.
+  claim before save(outputs, _, _) {
+    outputs.any(output => output.name == "arranged.txt") == options.arrange
   }
 
   // The file that's protected is the one that was read.

@@ -206,6 +206,13 @@ pub fn best_turns(card: Card, wishes: [Wish], limit: Limit) -> List<Turn> {
 pub fn cost_without_limit(card: Card, wishes: [Wish]) -> Cost {
   claim is_best_without_limit(scored(result), card, wishes)
 
+  // No plan does better under any limit.
+  claim every turns: List<Turn> {
+    if turns.size == wishes.size {
+      is_no_worse(scored(result), score_of(card, wishes, turns, wishes.size))
+    }
+  }
+
   var ahead = List.filled(4, ByLastTurn { forward: Cost {}, backward: Cost {} })
   for row in reverse 0..wishes.size {
     // A position's entry stands for every twist that leaves the card in that position.
@@ -224,6 +231,17 @@ pub fn cost_without_limit(card: Card, wishes: [Wish]) -> Cost {
     }
   } by {
     best_plan_scores_least(card, wishes, wishes.size + 1, turns)
+  }
+
+  prove every turns: List<Turn> {
+    if turns.size == wishes.size {
+      is_no_worse(
+        least(card, wishes, wishes.size + 1, 0, 0, :forward),
+        score_of(card, wishes, turns, wishes.size),
+      )
+    }
+  } by {
+    no_plan_beats_least(card, wishes, wishes.size + 1, turns, 0)
   }
 
   ahead[0].forward

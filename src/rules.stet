@@ -1,6 +1,6 @@
-// What the claims mean by twist, a wrong color, a reversal, a best plan, a wished slant and a band
-// that's small enough. These definitions are only for proofs, and call none of the code that they
-// judge.
+// What the claims mean by twist, a wrong color, a reversal, a best plan, a best arrangement, a
+// wished slant and a band that's small enough. These definitions are only for proofs, and call none
+// of the code that they judge.
 import ./cards { Card, Slant, Stitch, Threading, Turn, Wish, Yarn }
 import ./designs { Design, Motif }
 
@@ -121,6 +121,69 @@ pub spec fn unwinds_at_ties(turns: [Turn], card: Card, wishes: [Wish], limit: In
         turn == unwinding_turn(twist_after(turns, row))
       }
     }
+  }
+}
+
+// The two cards have just as many threads of each yarn. Either may be S or Z.
+pub spec fn has_same_threads(a: Card, b: Card) -> Bool {
+  every hole in 0..4 { threads_of(a, a.holes[hole]) == threads_of(b, a.holes[hole]) }
+}
+
+pub spec fn threads_of(card: Card, yarn: Yarn) -> Int {
+  (if card.holes[0] == yarn { 1 } else { 0 })
+    + (if card.holes[1] == yarn { 1 } else { 0 })
+    + (if card.holes[2] == yarn { 1 } else { 0 })
+    + (if card.holes[3] == yarn { 1 } else { 0 })
+}
+
+// A way to thread a card, and how a plan for it scores and starts.
+pub spec data Outcome { card: Card, score: Score, starts_forward: Bool }
+
+pub spec fn outcome_of(card: Card, wishes: [Wish], turns: [Turn]) -> Outcome {
+  Outcome {
+    card,
+    score: score_of(card, wishes, turns, wishes.size),
+    starts_forward: turns.size > 0 and turns[0] == :forward,
+  }
+}
+
+// The better score wins. Ties go to the card as written, then to starting forward, then to the
+// written S or Z, and then to ASCII order.
+pub spec fn is_preferred(a: Outcome, b: Outcome, written: Card) -> Bool {
+  if a.score != b.score { return is_no_worse(a.score, b.score) }
+  if (a.card == written) != (b.card == written) { return a.card == written }
+  if a.starts_forward != b.starts_forward { return a.starts_forward }
+  if a.card.threading != b.card.threading { return a.card.threading == written.threading }
+  if a.card.holes[0] != b.card.holes[0] { return a.card.holes[0] < b.card.holes[0] }
+  if a.card.holes[1] != b.card.holes[1] { return a.card.holes[1] < b.card.holes[1] }
+  if a.card.holes[2] != b.card.holes[2] { return a.card.holes[2] < b.card.holes[2] }
+  a.card.holes[3] <= b.card.holes[3]
+}
+
+// No plan for the other card that keeps the limit is to be preferred to this outcome.
+pub spec fn beats_card(
+  chosen: Outcome,
+  other: Card,
+  written: Card,
+  wishes: [Wish],
+  limit: Int,
+) -> Bool {
+  every turns: List<Turn> {
+    if turns.size == wishes.size and stays_within(turns, limit) {
+      is_preferred(chosen, outcome_of(other, wishes, turns), written)
+    }
+  }
+}
+
+// That goes for every order of the written card's threads, S or Z.
+pub spec fn is_best_arrangement(
+  chosen: Outcome,
+  written: Card,
+  wishes: [Wish],
+  limit: Int,
+) -> Bool {
+  every other: Card {
+    if has_same_threads(other, written) { beats_card(chosen, other, written, wishes, limit) }
   }
 }
 
