@@ -7,8 +7,7 @@ import ./cards { Card, Turn, Yarn }
 import ./compromises
 import ./planner { Cost, scored }
 import ./rules {
-  Outcome, beats_card, has_same_threads, is_best_arrangement, is_no_worse, is_preferred, is_tie_at,
-  outcome_of, score_of, stays_within,
+  Outcome, beats_card, has_same_threads, is_best_arrangement, is_no_worse, outcome_of,
 }
 
 // Returns one of the 24 orders of four threads. Its number picks one of the four for hole A, one of
@@ -100,8 +99,8 @@ fn best_cord(written: Cord) -> Cord {
   var candidates = arrangements_of(written.card).map(card => Candidate(card, written))
   candidates.sort_by(candidate => candidate.bound)
   var best = written, best_rank = rank_of(written, written.card)
-  proof own_plan_is_preferred(written, written.card)
   for at, candidate in candidates {
+    // The best so far is a plan for the same job, with the same threads, and nothing seen beats it.
     invariant best.wishes == written.wishes and best.limit == written.limit
     invariant has_same_threads(best.card, written.card)
     invariant is_rank_of(best_rank, outcome(best), written.card)

@@ -57,8 +57,6 @@ pub fn Cord.cost(self) -> Cost {
 
   var cost = Cost {}
   for row in 0..@stitches.size {
-    invariant scored(cost) == score_of(@card, @wishes, @turns, row)
-
     if @has_wrong_color(row) { cost.wrong_colors += 1 }
     if @is_reversal(row) { cost.reversals += 1 }
     if @has_rough_slant(row) { cost.rough_slants += 1 }

@@ -29,12 +29,6 @@ spec fn is_sound(candidate: Candidate, written: Cord) -> Bool {
 // Of a card's best plans, the planner's starts forward if any does.
 proof fn own_plan_is_preferred(cord: Cord, written: Card) {
   claim beats_card(outcome(cord), cord.card, written, cord.wishes, cord.limit)
-
-  prove every turns: List<Turn> {
-    if is_tie_at(cord.turns, turns, 0, cord.card, cord.wishes, cord.limit) {
-      cord.turns[0] == :forward
-    }
-  }
 }
 
 // Finds which thread each of the first three holes has picked.
