@@ -928,3 +928,16 @@ test "two runs that arrange at once leave the files of one band" with scenarios 
     scenarios.check_concurrent("arrow out -a", "band.txt out -a")
   })
 }
+
+const diamonds: Str = embed "../examples/diamonds.txt"
+
+test "diamonds that start a row late lose all their wrong colors" with scenarios {
+  (threading, some(motif)) = diamonds.cut_text("motif\n") else panic("there is no motif")
+  lines = motif.lines()
+  with_tool(() => {
+    write_file("band.txt", "{threading}motif\n{lines[15]}\n{lines[..15].join("\n")}")
+    printed = run_command("band.txt out -a -r 6").stdout
+    expect printed.starts_with("16 cards, 96 rows: 0 wrong colors, ")
+    expect printed.contains("\nAs written: 576 wrong colors, ")
+  })
+}
