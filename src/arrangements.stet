@@ -1,7 +1,6 @@
 // Chooses how to thread each card: the order of its four threads, and S or Z.
 part proofs/arrangements
 
-import parallel
 import ./bands { Band, Cord }
 import ./cards { Card, Turn, Yarn }
 import ./compromises
@@ -120,7 +119,8 @@ fn best_cord(written: Cord) -> Cord {
   best
 }
 
-// Plans the band again, with the best arrangement of each card that isn't kept.
+// Plans the band again, with the best arrangement of each card that isn't kept. This stays on one
+// core, since a program that has threads allocates more slowly even in a run that doesn't arrange.
 pub fn arrange(written: Band, is_kept: [Bool]) -> Band {
   claim result.cords.size == written.cords.size
   claim result.rows == written.rows and result.limit == written.limit
@@ -142,7 +142,7 @@ pub fn arrange(written: Band, is_kept: [Bool]) -> Band {
     cord.card == before.card or not is_no_worse(before.score(), cord.score())
   }
 
-  cords = parallel.filled_by(written.cords.size, at => {
+  cords = List.filled_by(written.cords.size, at => {
     if is_kept[at] { written.cords[at] } else { best_cord(written.cords[at]) }
   })
 

@@ -118,6 +118,8 @@ fn choose_all(card: Card, wishes: [Wish], limit: Limit) -> List<List<ByLastTurn<
 
     most = reach(row, limit)
     var costs = List<ByLastTurn<Cost>>(), turns = List<ByLastTurn<Turn>>()
+    costs.reserve(2 * most + 1)
+    turns.reserve(2 * most + 1)
     for at in 0..2 * most + 1 {
       invariant costs.size == at and turns.size == at
       invariant every done, entry in costs {
