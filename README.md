@@ -6,6 +6,7 @@ card that draw the motif best, without letting the twist behind any card pass yo
     stet build -o tmp/bands
     tmp/bands examples/hearts.txt tmp/hearts --repeat 3
     tmp/bands examples/diagonals.txt tmp/diagonals --repeat 12 --limit 20
+    tmp/bands examples/hearts.txt tmp/arranged --repeat 3 --arrange
 
 `--repeat` is how many times to weave the motif (1 by default). `--limit` is the most twist that a
 card may build up in either direction, in quarter turns (16 by default). The command prints a line
@@ -20,7 +21,7 @@ of totals, and saves four files in the folder, replacing any from an earlier run
 
 Each card's plan has the fewest wrong colors that the limit allows. Ties go to fewer reversals, and
 then to fewer *rough slants*, which are stitches that lean against a diagonal outline in the motif.
-If a card has many of those, try swapping its S for a Z.
+If a card has many of those, try swapping its S for a Z, or let `--arrange` choose.
 
 ## A design
 
@@ -45,6 +46,8 @@ If a card has many of those, try swapping its S for a Z.
 - `A` to `D` give the yarn in that hole of each card, from left to right, and `threading` gives each
   card's S or Z. An S card turned forward makes a stitch that leans like `/`. That hasn't been tried
   on a loom.
+- `keep` is optional, and lists the cards that `--arrange` has to leave alone, as in
+  `keep 1-2 9 15-16`. Cards count from 1 on the left. Ranges may overlap and come in any order.
 - `motif` comes last. Draw it as the band should look from your seat, so its bottom line is woven
   first. Write `?` where any color will do.
 - Spaces between symbols and blank lines are ignored.
@@ -56,16 +59,36 @@ Cards start with A at the top nearest you, B below it, and D at the top farthest
 turns (top edge away from you) then show A, B, C, D, and backward turns show D, C, B, A. A reversal
 shows the same thread twice.
 
+## Arranging the threads
+With `--arrange` (`-a`), each card keeps its place and its four threads, but they may go in holes A
+to D in any order, and it may be S or Z. Each card that isn't in the `keep` line gets the arrangement
+whose plan is best for your repeats and limit. Ties go to the card as you wrote it, then to a plan
+that turns forward in row 1, then to your S or Z, and then to the symbols' ASCII order.
+
+The totals and the four files describe the arranged band. After the totals come those of your own
+threading and each card that changed, or else `No card was rearranged.` The third command above
+prints:
+
+    16 cards, 48 rows: 0 wrong colors, 230 reversals, 6 rough slants.
+    As written: 0 wrong colors, 232 reversals, 0 rough slants.
+    Card 3: .##. S becomes ..## S
+    Card 14: .##. Z becomes ..## Z
+
+A fifth file, arranged.txt, is your design with the new threading and without its comments. Running
+it without `--arrange`, with the same limit and repeats, gives the same totals and four files. Such
+a run never touches arranged.txt, so one that's left in the folder may be of an earlier band. To
+arrange it again, save into another folder, since a design is never overwritten.
+
 ## Exit codes and size
 It exits with 0 when the files are saved, even if there are compromises, with 1 for a mistake in the
 design, and with 2 for a wrong command, a design that can't be read or a band that's too large. It
 exits with 3 if a file couldn't be saved. If the files are saved but the totals can't be printed, it
 exits with 101, or with 141 for a closed pipe.
 
-The old files stay until all four new ones have been written, as hidden drafts in the same folder.
-If the command fails or is interrupted after that, some files may be missing, but those that are
-there all belong to one band. Running it again mends the folder. Two runs into one folder take
-turns, unless its disk has no locks.
+The old files stay until all four new ones, or five with `--arrange`, have been written as hidden
+drafts in the same folder. If the command fails or is interrupted after that, some of those files may
+be missing, but the ones that are there all belong to one band. Running it again mends the folder.
+Two runs into one folder take turns, unless its disk has no locks.
 
 A band may have at most 10,000 rows, and at most 500,000 stitches. Its rows are the motif's lines
 times the repeats, and its stitches are its rows times its cards, `?` cells included. A larger band
@@ -80,6 +103,18 @@ The largest bands took about this much time and memory, with random motifs of th
 | 50 | 10,000 | 2 s, 1 GB | 70 s, 1.2 GB | 250 MB |
 | 500 | 1,000 | 2 s, 1 GB | 10 s, 1 GB | 250 MB |
 | 500,000 | 1 | 9 s, 3 GB | 9 s, 3 GB | 1.3 GB |
+
+With `--arrange`, they took:
+
+| Cards | Rows | Under a limit of 16 | Under a limit that's too high to matter |
+|-:|-:|-|-|
+| 40 | 600 | 0.3 s, 60 MB | 0.5 s, 60 MB |
+| 50 | 10,000 | 5 s, 1 GB | 120 s, 1 GB |
+
+Arranging is slowest when all 48 arrangements of each card tie, as under a motif of only `?`, and the
+limit is within reach. Planning then takes up to 48 times as long. That was 14 s for 50 cards by
+10,000 rows under a limit of 16, and 7 s for 40 cards by 600 rows under a limit of 599. At 50 by
+10,000 under a limit in the thousands, expect most of an hour. A kept card costs nothing extra.
 
 If memory runs out, the command exits with 102, unless the system ends it first.
 
@@ -102,6 +137,10 @@ Proved, for any cards, motif and limit, whenever planning returns (src/rules.ste
   by, and the totals are their sums. Its figures with no twist limit are those of the best plan
   under a limit that it can't reach.
 - A card's "Most" is the largest twist that it has either way, and "At end" is its last.
+- An arranged card has exactly the threads that it was given, and is planned for the same column and
+  limit. A kept card and its plan are unchanged.
+- For any other card, no order of its threads, S or Z, has a better plan within the limit, and ties
+  are settled in the order given above. A card is changed only for a strictly better plan.
 
 Those proofs start from a design that has been read, and stop at the stitches, cells and numbers.
 They don't cover where those are put in the files, or the words around them.
@@ -109,6 +148,10 @@ They don't cover where those are put in the files, or the words around them.
 Proved of the command:
 - It changes no file until a design has been read with no mistake found.
 - It plans the design that it read, with the repeats and the limit that it read from the options.
+- It arranges that band only with `--arrange`, around the kept cards that it read, and then draws
+  the arranged band. Otherwise it draws the band as written.
+- arranged.txt is among the files to be saved exactly when `--arrange` is given. The design that's
+  passed on to be written there is the one that was read, with the arranged band's cards.
 - It never plans a band that's over either cap, and changes no file or folder if it's asked for one.
   Once it has read a design, it goes on to plan any band that's within both.
 - The number that it works out as the largest `--repeat` fits both caps, and one more doesn't.
@@ -119,8 +162,12 @@ Proved of the command:
 Only tested:
 - That the model of a card matches one whose threads are moved from corner to corner. Nobody has
   tried a chart on a real loom.
-- Reading the options and a design, and finding its mistakes. Generated designs are run with and
-  without comments, and have to give the same output and files.
+- Reading the options and a design, its `keep` line included, and finding its mistakes. Generated
+  designs are run with and without comments, and have to give the same output and files.
+- The lines that `--arrange` prints, and the text of arranged.txt. That it gives the same totals and
+  four files is tested on generated designs, and by test/arrange.sh at up to 50 cards by 10,000 rows.
+- That a run without `--arrange` leaves an existing arranged.txt alone, and that one with it refuses
+  a write-protected or linked one.
 - The line that refuses a band for its size, and that a band at both caps gets saved. test/caps.sh
   saves one of 50 cards by 10,000 rows, and slow/caps.sh does that under a limit too high to matter.
 - Writing the four files. Tests thread and turn the model's cards by chart.txt alone, and by
