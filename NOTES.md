@@ -13,6 +13,8 @@
 10. With `--arrange`, every card has exactly the threads that I gave it, and a kept card is as I wrote it. For any other, no order of its threads, S or Z, has a better plan within my limit.
 11. Running `arranged.txt` without `--arrange`, with the same limit and repeats, gives the same line of totals and the same four files.
 12. A failed run with `--arrange` never leaves files of two bands. A run without it never touches `arranged.txt`, and may take it as its design.
+13. `chart.svg`, `chart.txt` and `compromises.txt` all have the same title. It's that of my `title` line, or else the one that my design's file name gives.
+14. A title never changes a turn, a total or the picture of the band.
 
 ## Other rules
 - Slant decides only between plans that tie on wrong colors and on reversals.
@@ -34,3 +36,7 @@
 - A range in a `keep` line has no blanks in it, and may be of one card, as in `3-3`. A card's number is only digits, and may have leading zeros.
 - `arranged.txt` is saved even if no card changed. It spells each color as I did, lists my kept cards in order with neighbors joined into ranges, and has no `keep` line if I kept none.
 - A run without `--arrange` leaves an earlier `arranged.txt` in the folder, even if that's of another band than the four new files.
+- `arranged.txt` always has a `title` line, even if the title came from my file's name. Otherwise its sheets would be titled `arranged`, against rule 11.
+- A title's blanks are spaces and tabs. Those inside it are kept, and `chart.svg` shows a tab as a space.
+- A title comes from the file name that I typed, even if that's a link. Only a `.txt` in small letters is dropped, and each byte that isn't UTF-8 becomes one `?`.
+- `chart.svg` is made wider for a long title, which is never shrunk, wrapped or cut. It shows U+FFFE and U+FFFF as U+FFFD, since SVG can't hold them.
