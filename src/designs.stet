@@ -1,5 +1,5 @@
-// Reads and writes a weaver's design: her colors, her threading and her motif. README.md has the
-// format.
+// Reads and writes a weaver's design: its title, her colors, her threading and her motif. README.md
+// has the format.
 import colors { Color }
 import ./cards { Card, Threading, Yarn, hole_names }
 
@@ -10,7 +10,13 @@ pub data Dye { color: Color, spelling: Text, name: Text }
 pub type Motif = List<List<Yarn?>>
 
 // `is_kept` says of each card whether the weaver wants it left as she wrote it.
-pub data Design { dyes: Map<Yarn, Dye>, cards: List<Card>, is_kept: List<Bool>, motif: Motif }
+pub data Design {
+  title: Text,
+  dyes: Map<Yarn, Dye>,
+  cards: List<Card>,
+  is_kept: List<Bool>,
+  motif: Motif,
+}
 
 // The line is none if the mistake is that something is missing.
 pub data Mistake { line: Int?, message: Text }
@@ -189,16 +195,21 @@ pub fn parse(file: [u8]) -> Design {
   lines = lines_of(file)
   motif_at =
     lines.find_where(line => line.text == "motif") else fail missing("line that says motif")
-  var dyes = Map<Yarn, Dye>(), card_lines = Map<Text, Line>()
+  var dyes = Map<Yarn, Dye>(), card_lines = Map<Text, Line>(), title: Str? = none
   for line in lines[..motif_at] {
     (keyword, rest) = line.cut_word()
     match keyword {
+      "title" => {
+        if title is not none { fail line.mistake("title is given twice") }
+        if rest.text.is_empty() { fail line.mistake("the title is empty") }
+        title = rest.text
+      }
       "color" => add_dye(edit dyes, rest)
       "threading" | "A" | "B" | "C" | "D" | "keep" => {
         if card_lines.has(keyword) { fail line.mistake("{keyword} is given twice") }
         card_lines[keyword] = rest
       }
-      else => fail line.mistake("expected color, A, B, C, D, threading, keep or motif")
+      else => fail line.mistake("expected title, color, A, B, C, D, threading, keep or motif")
     }
   }
 
@@ -206,7 +217,7 @@ pub fn parse(file: [u8]) -> Design {
   is_kept = read_kept(card_lines.get("keep"), cards.size)
   motif = read_motif(lines[motif_at + 1..], cards.size, dyes)
   if motif.is_empty() { fail lines[motif_at].mistake("the motif has no rows") }
-  Design { dyes, cards, is_kept, motif }
+  Design { title: title else "Untitled", dyes, cards, is_kept, motif }
 }
 
 fn color_line(yarn: Yarn, dye: Dye) -> Text {
@@ -242,6 +253,8 @@ pub fn write(design: Design) -> Text {
 
   motif_lines = design.motif.map(line => line.map(cell => "{cell else '?'}").join(""))
   """
+    title {design.title}
+
     {design.dyes.map((yarn, dye) => color_line(yarn, dye)).join("\n")}
 
     {card_lines.join("\n")}

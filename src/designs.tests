@@ -65,7 +65,8 @@ test "mistakes in the colors" {
 }
 
 test "mistakes in the threading" {
-  expect complaint("B ..", "E ..") == "6: expected color, A, B, C, D, threading, keep or motif"
+  expect complaint("B ..", "E ..")
+    == "6: expected title, color, A, B, C, D, threading, keep or motif"
   expect complaint("B ..", "A ..") == "6: A is given twice"
   expect complaint("B ..", "") == "0: there is no line for hole B"
   expect complaint("B ..", "B .") == "6: found 1 symbol for 2 cards"
@@ -113,6 +114,34 @@ test "the kept cards are those in any range, whatever the order or overlap" (
     == List.filled_by(12, at => ranges.any(((a, b)) => a <= at + 1 <= b))
 }
 
+test "a title line may come anywhere before the motif, but not in it" {
+  place = each("// Two", "color #", "A #", "threading", "motif")
+  expect parse(sample.replace(place, "title Hearts for a belt\n{place}"))
+    == Design { ..parse(sample), title: "Hearts for a belt" }
+  expect complaint("#?", "title Hearts") == "12: found 11 symbols for 2 cards"
+}
+
+test "a title is the rest of its line, without a comment or the blanks at its ends" {
+  title = each("motif", "title", "Åse's <red> & white, lot 12//4", "a  b\tc", "/", "?", "\u{a0}")
+  line = "title{each(" ", "\t ")}{title}{each("", " \t", "\r", "  // for the fair", "\t//")}"
+  expect parse("{line}\n{sample}").title == title
+}
+
+test "a title may hold just what a yarn's name may" (text: Text) {
+  words = "a{text.replace("\n", "")}"
+  name = parse(sample.replace("madder red", words)).dyes.get('#')?.name catch _ { none }
+  title: Text? = parse("title {words}\n{sample}").title catch _ { none }
+  expect title == name
+}
+
+test "mistakes in the title" {
+  expect complaint("B ..", "title{each("", " \t", "   // to be named", " //x")}\ntitle Late\nB ..")
+    == "6: the title is empty"
+  expect complaint("B ..", "title Hearts\nB ..\ntitle {each("Hearts", "Stars", "")}")
+    == "8: title is given twice"
+  expect complaint("B ..", "title a\u{1b}b\nB ..") == "6: found a character that can't be printed"
+}
+
 test "mistakes in the motif" {
   expect complaint(sample, "") == "0: there is no line that says motif"
   expect complaint("#?\n. #", "") == "11: the motif has no rows"
@@ -157,7 +186,9 @@ test "a slip in any hole's line or motif line is pointed out on that line" (seed
 }
 
 test "a design is written out for editing, without its comments" {
-  expect write(parse("keep 2 1 // warped\n{sample}")) == """
+  expect write(parse("keep 2 1 // warped\ntitle Two cards // mine\n{sample}")) == """
+    title Two cards
+
     color . ivory
     color # #8b1e2d madder red
 
@@ -194,6 +225,11 @@ test "any color line that can be read is written so that it reads back" (name: T
   start = sim.one_of(["", " ", " {value}", "\t/", " a//", " a \t b", " \u{a0}//"])
   line = "color {Char(u8(33 + Sim.below(94)))} {value}{start}{name}"
   check_reads_back(parse("{line}\n{sample}") catch _ { return })
+}
+
+test "any title line that can be read is written so that it reads back" (text: Text) {
+  start = sim.one_of(["", "/", "a//", "a \t b", "\u{a0}//", "\u{feff}"])
+  check_reads_back(parse("title {start}{text}\n{sample}") catch _ { return })
 }
 
 test "a motif whose lines spell a keyword reads back" {

@@ -802,11 +802,14 @@ test "all that's printed and saved describes the best arrangement" (design: Smal
   })
 }
 
-test "arranged.txt has the new threading, the kept cards and the motif once" with scenarios {
+test "arranged.txt has the title, the new threading, the kept cards and the motif once"
+    with scenarios {
   with_tool(() => {
-    write_file("band.txt", chevrons)
+    write_file("band.txt", "title Chevrons\n{chevrons}")
     expect run_command("band.txt out -a --repeat 4").exit_code == 0
     expect saved("arranged.txt") == """
+      title Chevrons
+
       color . ivory
       color # #a3302a madder red
       color o gold
@@ -939,5 +942,34 @@ test "diamonds that start a row late lose all their wrong colors" with scenarios
     printed = run_command("band.txt out -a -r 6").stdout
     expect printed.starts_with("16 cards, 96 rows: 0 wrong colors, ")
     expect printed.contains("\nAs written: 576 wrong colors, ")
+  })
+}
+
+const plain_chevrons = """
+  color . ivory
+  color # #a3302a madder red
+  A #..##..#
+  B ##....##
+  C .##..##.
+  D ..####..
+  threading SSSSZZZZ
+  motif
+  ..####..
+  .##..##.
+  ##....##
+  #..##..#
+
+  """
+
+test "an empty, second or late title is pointed out, and nothing is saved" with scenarios {
+  with_tool(() => {
+    write_file("band.txt", plain_chevrons.replace("A #", "title   // to be named\nA #"))
+    expect run_command("band.txt out") == refusal(1, "band.txt:3: the title is empty")
+    line = "title Chevrons\n"
+    write_file("band.txt", line + plain_chevrons.replace("motif", "{line}motif"))
+    expect run_command("band.txt out") == refusal(1, "band.txt:9: title is given twice")
+    write_file("band.txt", plain_chevrons + line)
+    expect run_command("band.txt out") == refusal(1, "band.txt:13: found 13 symbols for 8 cards")
+    expect files_in("out").all(file => file is none)
   })
 }
