@@ -56,6 +56,8 @@ fn Line.yarn(self, symbol: Char, dyes: Map<Yarn, Dye>) -> Yarn {
   symbol
 }
 
+fn can_be_in_line(c: Char) -> Bool { c == '\t' or not c.is_unsafe_to_print() }
+
 // A comment starts with a // that begins the line or follows a blank.
 fn before_comment(line: [u8]) -> [u8] {
   for at in 0..line.size {
@@ -78,7 +80,7 @@ fn lines_of(file: [u8]) -> List<Line> {
   for index, text in decode_lines(file) {
     if text.is_empty() { continue }
     line = Line { number: index + 1, text }
-    if line.text.char_list().any(c => c != '\t' and c.is_unsafe_to_print()) {
+    if not line.text.char_list().all(c => can_be_in_line(c)) {
       fail line.mistake("found a character that can't be printed")
     }
 
@@ -191,7 +193,19 @@ fn read_motif(lines: [Line], card_count: Int, dyes: Map<Yarn, Dye>) -> Motif {
   motif
 }
 
-pub fn parse(file: [u8]) -> Design {
+// A file's name has no slash, and so no comment. That lets any such title go on a title line.
+fn title_from_path(path: Str) -> Text {
+  (start, name) = path.cut_last('/')
+  var title = ""
+  for c in (name else start).trim_suffix(".txt").trim_chars(blanks).chars {
+    title.push_char(if can_be_in_line(c) { c } else { '?' })
+  }
+
+  if title.is_empty() { "Untitled" } else { title }
+}
+
+// The file's path gives the title, if the design has no line for it.
+pub fn parse(file: [u8], path: Str = "") -> Design {
   lines = lines_of(file)
   motif_at =
     lines.find_where(line => line.text == "motif") else fail missing("line that says motif")
@@ -217,7 +231,7 @@ pub fn parse(file: [u8]) -> Design {
   is_kept = read_kept(card_lines.get("keep"), cards.size)
   motif = read_motif(lines[motif_at + 1..], cards.size, dyes)
   if motif.is_empty() { fail lines[motif_at].mistake("the motif has no rows") }
-  Design { title: title else "Untitled", dyes, cards, is_kept, motif }
+  Design { title: title else title_from_path(path), dyes, cards, is_kept, motif }
 }
 
 fn color_line(yarn: Yarn, dye: Dye) -> Text {

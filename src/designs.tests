@@ -134,6 +134,25 @@ test "a title may hold just what a yarn's name may" (text: Text) {
   expect title == name
 }
 
+test "a design with no title line is titled by its file's name" {
+  (path, title) = each(
+    ("belts/hearts.v2.txt", "hearts.v2"),
+    ("/a.txt/../b//hearts", "hearts"),
+    ("hearts.txt.txt", "hearts.txt"),
+    ("hearts.TXT", "hearts.TXT"),
+    ("hearts.txt ", "hearts.txt"),
+    ("a\\b.svg", "a\\b.svg"),
+    (" \tÅse's\t <red>  & white \t.txt", "Åse's\t <red>  & white"),
+    ("\n two\r\nlines\u{2028}\u{202e}\u{1b} \u{c} .txt", "? two??lines??? ?"),
+    (".txt", "Untitled"),
+    ("belts/ \t.txt", "Untitled"),
+    (" ", "Untitled"),
+  )
+
+  expect parse(sample, path).title == title
+  expect parse("title Mine\n{sample}", path).title == "Mine"
+}
+
 test "mistakes in the title" {
   expect complaint("B ..", "title{each("", " \t", "   // to be named", " //x")}\ntitle Late\nB ..")
     == "6: the title is empty"
@@ -230,6 +249,11 @@ test "any color line that can be read is written so that it reads back" (name: T
 test "any title line that can be read is written so that it reads back" (text: Text) {
   start = sim.one_of(["", "/", "a//", "a \t b", "\u{a0}//", "\u{feff}"])
   check_reads_back(parse("title {start}{text}\n{sample}") catch _ { return })
+}
+
+test "the title that any path gives is written so that it reads back" (start: Text, end: Text) {
+  middle = sim.one_of(["", " //", "/ ", "\n", "\r", "\u{c}", "\t", ".txt", "\u{feff}"])
+  check_reads_back(parse(sample, "{start}{middle}{end}"))
 }
 
 test "a motif whose lines spell a keyword reads back" {

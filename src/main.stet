@@ -47,8 +47,8 @@ const bad_design: u8 = 1
 const bad_command: u8 = 2
 const not_saved: u8 = 3
 
-fn read_design(path: Path, name: Str) -> Design {
-  designs.parse(io.read(path)) catch e {
+fn read_design(path: Path, name: system.Setting) -> Design {
+  designs.parse(io.read(path), name.path_text()) catch e {
     fail match e {
       io.Error(reason) => unreadable(reason)
       designs.NotUtf8(_) => unreadable(io.error(path, :not_utf8))
@@ -227,7 +227,7 @@ fn run(options: Options) {
   // The file that's protected is the one that was read.
   claim before save(_, _, protected) { read_design(path: protected) returned _ }
 
-  design = read_design(options.design.path(), options.design.text())
+  design = read_design(options.design.path(), options.design.setting())
   check_size(design, options.repeat)
   written = bands.plan(design, design.motif.size * options.repeat, options.limit)
   if options.arrange {

@@ -973,3 +973,11 @@ test "an empty, second or late title is pointed out, and nothing is saved" with 
     expect files_in("out").all(file => file is none)
   })
 }
+
+test "arranged.txt keeps a title that came from the design's file name" with scenarios {
+  with_tool(() => {
+    write_file("belts/hearts.v2.txt", arrow)
+    expect run_command("belts/hearts.v2.txt out -a").exit_code == 0
+    expect saved("arranged.txt").starts_with("title hearts.v2\n\ncolor ")
+  })
+}
