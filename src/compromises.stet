@@ -107,7 +107,7 @@ pub fn summary(band: Band) -> Text {
   "{size}: {totals(band)}."
 }
 
-pub fn write(band: Band) -> Text {
+pub fn write(band: Band, title: Str) -> Text {
   var sections = ""
   for at, cord in band.cords {
     found = find_in(cord)
@@ -118,5 +118,5 @@ pub fn write(band: Band) -> Text {
   }
 
   if sections.is_empty() { sections = "\nThere are no compromises.\n" }
-  "{summary(band)}\n{sections}"
+  "{title}\n\n{summary(band)}\n{sections}"
 }

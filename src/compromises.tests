@@ -16,11 +16,13 @@ fn listed(holes: Str, motif: Str, limit: Int) -> Text {
     {motif.char_list().reversed().map(symbol => "{symbol}").join("\n")}
     """)
 
-  write(bands.plan(design, motif.size, limit))
+  write(bands.plan(design, motif.size, limit), "Sampler")
 }
 
 test "a reversal that the motif needs is no compromise" {
   expect listed("rgbk", "rg?kkbgr", 4) == """
+    Sampler
+
     1 card, 8 rows: 0 wrong colors, 1 reversal, 0 rough slants.
 
     There are no compromises.
@@ -30,6 +32,8 @@ test "a reversal that the motif needs is no compromise" {
 
 test "a color that the card lacks is told apart from one that's out of reach" {
   expect listed("rgbg", "rbbgrk", 8) == """
+    Sampler
+
     1 card, 6 rows: 2 wrong colors, 0 reversals, 0 rough slants.
 
     Card 1: 2 wrong colors, 0 reversals, 0 rough slants.
@@ -41,6 +45,8 @@ test "a color that the card lacks is told apart from one that's out of reach" {
 
 test "a color that's lost to the twist limit" {
   expect listed("rgbk", "rgbk", 3) == """
+    Sampler
+
     1 card, 4 rows: 1 wrong color, 1 reversal, 0 rough slants.
 
     Card 1: 1 wrong color, 1 reversal, 0 rough slants.
@@ -52,6 +58,8 @@ test "a color that's lost to the twist limit" {
 
 test "a reversal that's only made to unwind" {
   expect listed("kkkk", "kkkk", 2) == """
+    Sampler
+
     1 card, 4 rows: 0 wrong colors, 1 reversal, 0 rough slants.
 
     Card 1: 0 wrong colors, 1 reversal, 0 rough slants.
@@ -74,7 +82,9 @@ test "a card that's threaded against the outline" {
     rk
     """)
 
-  expect write(bands.plan(design, 2, 4)) == """
+  expect write(bands.plan(design, 2, 4), "Sampler") == """
+    Sampler
+
     2 cards, 2 rows: 0 wrong colors, 0 reversals, 1 rough slant.
 
     Card 1: 0 wrong colors, 0 reversals, 1 rough slant.

@@ -82,12 +82,12 @@ data Output { name: Text, contents: Text }
 fn Output.path_in(self, folder: Path) -> Path { "{folder}/{@name}" }
 fn Output.draft_in(self, folder: Path) -> Path { "{folder}/.{@name}.draft" }
 
-fn outputs_for(band: Band) -> List<Output> {
+fn outputs_for(band: Band, title: Str) -> List<Output> {
   [
     Output { name: "band.svg", contents: band_picture.draw(band) },
     Output { name: "chart.svg", contents: chart_picture.draw(band) },
-    Output { name: "chart.txt", contents: text_chart.write(band) },
-    Output { name: "compromises.txt", contents: compromises.write(band) },
+    Output { name: "chart.txt", contents: text_chart.write(band, title) },
+    Output { name: "compromises.txt", contents: compromises.write(band, title) },
   ]
 }
 
@@ -99,7 +99,7 @@ fn arranged_outputs_for(band: Band, written: Design) -> List<Output> {
   }
 
   arranged = Design { ..written, cards: band.cords.map(cord => cord.card) }
-  var outputs = outputs_for(band)
+  var outputs = outputs_for(band, written.title)
   outputs.push(Output { name: "arranged.txt", contents: designs.write(arranged) })
   outputs
 }
@@ -215,7 +215,7 @@ fn run(options: Options) {
       and every read_design returned design { is_kept == design.is_kept }
   }
 
-  claim before outputs_for(band) {
+  claim before outputs_for(band, _) {
     if options.arrange { arrangements.arrange returned band } else { bands.plan returned band }
   }
 
@@ -235,7 +235,7 @@ fn run(options: Options) {
     report = "{compromises.summary(band)}\n{arrangements.describe_changes(written, band)}"
     save_and_report(arranged_outputs_for(band, design), report, options)
   } else {
-    save_and_report(outputs_for(written), compromises.summary(written), options)
+    save_and_report(outputs_for(written, design.title), compromises.summary(written), options)
   }
 }
 

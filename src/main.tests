@@ -36,6 +36,8 @@ test "the turning chart is saved" with scenarios {
   with_tool(() => {
     expect run_command("arrow out --limit 3").exit_code == 0
     expect read_file("out/chart.txt") == """
+      arrow
+
       COLORS
       .  ivory
       #  madder red
@@ -78,7 +80,7 @@ test "the compromises are saved, and summed up on the screen" with scenarios {
     expect ran
       == CommandResult { stdout: "3 cards, 4 rows: 3 wrong colors, 3 reversals, 1 rough slant.\n" }
     saved = read_file("out/compromises.txt") else panic("nothing was saved")
-    expect saved.starts_with(ran.stdout)
+    expect saved.starts_with("arrow\n\n{ran.stdout}")
       and saved.contains("Row 2: . (ivory) in place of # (madder red).")
   })
 }
@@ -137,7 +139,7 @@ test "a comment after a color isn't the yarn's name" with scenarios {
   with_tool(() => {
     write_file("band.txt", arrow.replace("ivory", "ivory // the ground"))
     expect run_command("band.txt out").exit_code == 0
-    expect saved("chart.txt").starts_with("COLORS\n.  ivory\n#  madder red\n")
+    expect saved("chart.txt").starts_with("band\n\nCOLORS\n.  ivory\n#  madder red\n")
   })
 }
 
@@ -148,7 +150,7 @@ test "any line may end with a comment" with scenarios {
       stdout: "8 cards, 24 rows: 0 wrong colors, 8 reversals, 50 rough slants.\n",
     }
 
-    expect saved("chart.txt").starts_with("COLORS\n.  ivory\n#  madder red, lot 12//4\n")
+    expect saved("chart.txt").starts_with("band\n\nCOLORS\n.  ivory\n#  madder red, lot 12//4\n")
   })
 }
 
@@ -228,9 +230,9 @@ test "a keep line is checked in a plain run, and changes nothing there" with sce
   with_tool(() => {
     write_file("band.txt", chevrons.replace("7-8 1 8", "1 7-9"))
     expect run_command("band.txt out") == refusal(1, "band.txt:10: there is no card 9")
-    write_file("kept", chevrons)
-    write_file("free", chevrons.replace("keep", "// keep"))
-    expect run_command("kept out") == run_command("free fresh")
+    write_file("kept/band", chevrons)
+    write_file("free/band", chevrons.replace("keep", "// keep"))
+    expect run_command("kept/band out") == run_command("free/band fresh")
     expect files_in("out") == files_in("fresh") and not files_in("out").has(none)
   })
 }
@@ -453,6 +455,7 @@ fn stitches_by_hand(card: Card, turns: [Turn]) -> List<PicturedStitch> {
 // Threads the cards and turns them by chart.txt alone.
 fn check_text_chart(sample: Sample) {
   chart = read_text_chart(saved("chart.txt"))
+  expect chart.title == "design"
   expect chart.key == SampleDye.all.map(dye => (dye.symbol, copy dye.name))
   expect chart.columns.map(column => column.card) == sample.cards
   expect chart.columns.map(column => stitches_by_hand(column.card, column.turns))
@@ -554,7 +557,7 @@ fn check_compromises(sample: Sample, ran: CommandResult) {
   size = "{counted(sample.cards.size, "card")}, {counted(sample.rows(), "row")}"
   expect ran == CommandResult { stdout: "{size}: {figures(total)}.\n" }
   if sections == "" { sections = "\nThere are no compromises.\n" }
-  expect saved("compromises.txt") == ran.stdout + sections
+  expect saved("compromises.txt") == "design\n\n{ran.stdout}{sections}"
 }
 
 test "weaving by the chart gives the best band, as pictured and with the listed compromises" (
@@ -612,6 +615,7 @@ test "comments change nothing that's printed or saved, even for a design with a 
 ) with scenarios {
   var lines = random_sample(seed).file().lines().map(line => copy line)
   lines[0] = sim.one_of(["color a red", "color a red lot 12//4", "color a red 1/"])
+  lines.insert(1, sim.one_of(["", "title Hearts", "title lot 12//4", "title 1/", "title"]))
   lines.insert(Sim.below(lines.size + 1), sim.one_of(["", "\t", "// note", "x", "a//"]))
   ending = sim.one_of(["\n", "\r\n"])
   with_tool(() => {
@@ -851,8 +855,9 @@ test "arranged.txt gives the same totals and files, and can't be bettered" (seed
   sample = random_sample(seed)
   options = "-l {sample.limit} -r {sample.repeats}"
   keep = sim.one_of(["", "keep 1", "keep 1-{1 + Sim.below(sample.cards.size)}"])
+  title = sim.one_of(["", "title Lot 12//4 // for the fair"])
   with_tool(() => {
-    write_file("design", "{keep}\n{sample.file()}")
+    write_file("design", "{keep}\n{title}\n{sample.file()}")
     totals = "{run_command("design out -a {options}").stdout.cut('\n').0}\n"
     expect run_command("out/arranged.txt plain {options}") == CommandResult { stdout: totals }
     expect files_in("plain") == files_in("out")
@@ -979,5 +984,84 @@ test "arranged.txt keeps a title that came from the design's file name" with sce
     write_file("belts/hearts.v2.txt", arrow)
     expect run_command("belts/hearts.v2.txt out -a").exit_code == 0
     expect saved("arranged.txt").starts_with("title hearts.v2\n\ncolor ")
+  })
+}
+
+fn check_title(title: Str) {
+  expect saved("chart.txt").starts_with("{title}\n\nCOLORS\n")
+  expect saved("compromises.txt").starts_with("{title}\n\n")
+}
+
+test "the sheets have the design's title" with scenarios {
+  with_tool(() => {
+    write_file("band.txt", "title Chevrons for a belt\n{plain_chevrons}")
+    expect run_command("band.txt out --repeat 3") == CommandResult {
+      stdout: "8 cards, 12 rows: 0 wrong colors, 0 reversals, 0 rough slants.\n",
+    }
+
+    check_title("Chevrons for a belt")
+  })
+}
+
+test "the sheets show a title as it was written" with scenarios {
+  line = "title\t Åse's <red> & white, lot 12//4  // for the fair"
+  with_tool(() => {
+    write_file("band.txt", plain_chevrons.replace("motif", "{line}\nmotif"))
+    expect run_command("band.txt out --repeat 3 --limit 4") == CommandResult {
+      stdout: "8 cards, 12 rows: 0 wrong colors, 12 reversals, 32 rough slants.\n",
+    }
+
+    check_title("Åse's <red> & white, lot 12//4")
+  })
+}
+
+test "a band of one card may be titled motif" with scenarios {
+  colors = "color . ivory\ncolor # #a3302a madder red\n"
+  with_tool(() => {
+    write_file("one.txt", "{colors}title motif\nA #\nB .\nC .\nD #\nthreading Z\nmotif\n#\n#\n.\n")
+    expect run_command("one.txt out")
+      == CommandResult { stdout: "1 card, 3 rows: 1 wrong color, 1 reversal, 0 rough slants.\n" }
+    check_title("motif")
+  })
+}
+
+test "the sheets of a design with no title line have its file's name" with scenarios {
+  (path, title) = each(
+    ("belts/chevrons.v2.txt", "chevrons.v2"),
+    ("belts/ two\nlines .txt", "two?lines"),
+    ("belts/.txt", "Untitled"),
+  )
+
+  with_tool(() => {
+    write_file(path, plain_chevrons)
+    expect run_command("'{path}' out --repeat 2")
+      == CommandResult { stdout: "8 cards, 8 rows: 0 wrong colors, 0 reversals, 0 rough slants.\n" }
+    check_title(title)
+  })
+}
+
+// All that a run left, but for the title.
+fn saved_below_title() -> List<Text?> {
+  sheets =
+    ["chart.txt", "compromises.txt"].map(name => saved(name).cut('\n').1.map(rest => copy rest))
+  sheets + [read_file("out/band.svg")]
+}
+
+test "a title is on every sheet, and changes nothing else" (seed: u32, text: Text) with scenarios {
+  sample = random_sample(seed)
+  command = "design out -l {sample.limit} -r {sample.repeats} {sim.one_of(["", "-a"])}"
+
+  // A design refuses what can't be printed, and a // after a blank would start a comment.
+  printable = text.char_list().filter(c => not c.is_unsafe_to_print()).map(c => "{c}").join("")
+  start = sim.one_of(["motif", "keep 1", "Card  1", "</text>", "&amp;", "a\tb"])
+  title = "{start}{printable.replace(" //", " ./")}."
+  with_tool(() => {
+    write_file("design", sample.file())
+    untitled = run_command(command)
+    earlier = saved_below_title()
+    write_file("design", "title {title}\n{sample.file()}")
+    expect run_command(command) == untitled and untitled.exit_code == 0
+    expect saved_below_title() == earlier
+    check_title(title)
   })
 }

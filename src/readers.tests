@@ -36,10 +36,11 @@ fn Table.cell(self, label: Str, card: Int) -> Text {
 }
 
 pub data TextColumn { card: Card, turns: List<Turn>, stars: List<Bool>, most: Int, at_end: Int }
-pub data TextChart { key: List<(Yarn, Text)>, columns: List<TextColumn> }
+pub data TextChart { title: Text, key: List<(Yarn, Text)>, columns: List<TextColumn> }
 
 pub fn read_text_chart(text: Str) -> TextChart {
-  paragraphs = text.split_text("\n\n").map(part => part.lines().map(line => copy line))
+  (title, some(body)) = text.cut_text("\n\n") else panic("the chart has no title")
+  paragraphs = body.split_text("\n\n").map(part => part.lines().map(line => copy line))
   tables = paragraphs.filter(lines => lines[0].starts_with("Card  ")).map(lines => Table { lines })
   [threading, turns, twists] = tables else panic("expected three tables")
   columns = List.filled_by(threading.lines[0].words().count() - 1, at => {
@@ -62,7 +63,7 @@ pub fn read_text_chart(text: Str) -> TextChart {
     }
   })
 
-  TextChart { key: paragraphs[0][1..].map(line => key_entry(line)), columns }
+  TextChart { title, key: paragraphs[0][1..].map(line => key_entry(line)), columns }
 }
 
 // An SVG tag, and the text that follows it.

@@ -44,7 +44,7 @@ fn Columns.format(self, lines: [TableLine]) -> Text {
     .join("\n")
 }
 
-pub fn write(band: Band) -> Text {
+pub fn write(band: Band, title: Str) -> Text {
   numbers = TableLine { label: "Card", cells: List.filled_by(band.cords.size, at => "{at + 1} ") }
   var threading: List<TableLine> = [numbers]
   for hole, name in hole_names {
@@ -65,6 +65,8 @@ pub fn write(band: Band) -> Text {
 
   columns = Columns.fitting(threading + turns + twists)
   """
+    {title}
+
     COLORS
     {band.dyes.map((yarn, dye) => "{yarn}  {dye.name}").join("\n")}
 

@@ -34,6 +34,14 @@ END
 expect_exit 0 "$PROGRAM" design band
 expect_text band/chart.txt 'Row 3'
 
+# A file's name needn't be UTF-8, or fit on a line. Its title has to survive arranged.txt too.
+odd_name=$(printf ' \351cru\nbelt .txt')
+cp design "$odd_name"
+expect_exit 0 "$PROGRAM" "./$odd_name" odd --arrange
+test "$(head -n 1 odd/chart.txt)" = '?cru?belt'
+expect_exit 0 "$PROGRAM" odd/arranged.txt again
+for file in band.svg chart.svg chart.txt compromises.txt; do cmp "odd/$file" "again/$file"; done
+
 expect_exit 2 "$PROGRAM" missing band
 expect_text err 'no such file or folder'
 
