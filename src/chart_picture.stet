@@ -8,10 +8,11 @@ import ./cards { Slant, Yarn, hole_names }
 
 const cell = 22
 const left = 48
-const top = 100
+const top = 134
 const panel_gap = 48
 const min_width = 560
 const font_size = 12
+const title_size = 18
 
 // Books disagree on all of this, so a weaver who has only this chart can't be left to assume it.
 const setup_notes = [
@@ -54,6 +55,24 @@ fn threaded_hole(x: Int, y: Int, yarn: Yarn, color: Color) -> Html {
 
 fn caption(x: Int, y: Int, text: Str) -> Html { "<text x=\"{x}\" y=\"{y}\">{text}</text>\n" }
 
+// Without xml:space, a viewer would draw a run of blanks as one.
+fn heading(x: Int, y: Int, title: Str) -> Html {
+  "<text x=\"{x}\" y=\"{y}\" font-size=\"{title_size}\" xml:space=\"preserve\">{title}</text>\n"
+}
+
+// The room that a character of the title gets, in percent of the font's size. The viewer chooses
+// the font, so each kind has enough for its widest character in the common ones.
+table percent_width(c: Char) -> Int {
+  'm' or 'w'                    => 105
+  'a'..='z' or '0'..='9' or ' ' => 65
+  '!'..='~'                     => 105
+  else                          => 175
+}
+
+fn heading_width(title: Str) -> Int {
+  (title_size * title.char_list().sum(c => percent_width(c))).ceil_div(100)
+}
+
 fn oval(x: Int, y: Int, slant: Slant, fill: Str) -> Html {
   angle = if slant == :rising { -50 } else { 50 }
   "<ellipse rx=\"11\" ry=\"4.5\" transform=\"translate({x + cell / 2} {y + cell / 2}) rotate({angle})\" fill=\"{fill}\" stroke=\"#222\" stroke-width=\".6\"/>\n"
@@ -95,12 +114,13 @@ fn draw_card(band: Band, layout: Layout, at: Int) -> List<Html> {
   parts
 }
 
-pub fn draw(band: Band) -> Text {
+pub fn draw(band: Band, title: Str) -> Text {
   layout = Layout { cards: band.cords.size, rows: band.rows }
   var parts: List<Html> = [
-    caption(left, 28, "Weave from the bottom up. Turn white cells forward and gray ones backward."),
-    caption(left, 46, "A pink frame marks a wrong color."),
-    caption(left, 64, "Twist is in quarter turns, with a limit of {band.limit} either way."),
+    heading(left, 34, title),
+    caption(left, 62, "Weave from the bottom up. Turn white cells forward and gray ones backward."),
+    caption(left, 80, "A pink frame marks a wrong color."),
+    caption(left, 98, "Twist is in quarter turns, with a limit of {band.limit} either way."),
     caption(left, top - 8, "Turns"),
     caption(layout.twist_x(0), top - 8, "Twist"),
   ]
@@ -114,6 +134,7 @@ pub fn draw(band: Band) -> Text {
 
   for hole, name in hole_names { parts.push(label(label_x, layout.foot_y(1 + hole), name)) }
   var y = layout.foot_y(6) + cell / 2, width = max(layout.twist_x(layout.cards) + cell, min_width)
+  width = max(width, left + heading_width(title))
   for yarn, dye in band.dyes {
     parts.push(square(left, y, fill_of(band, yarn)))
     entry = "{yarn}  {dye.name}"

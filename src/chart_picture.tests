@@ -18,23 +18,23 @@ fn sample() -> Text {
     k
     """)
 
-  draw(bands.plan(design, 4, 3))
+  draw(bands.plan(design, 4, 3), "Sampler")
 }
 
 test "only the backward turn is shaded, and only the wrong color is framed" {
   picture = sample()
-  expect picture.count(`fill="#bbb"`) == 1 and picture.contains(square(48, 100, "#bbb").text())
-  expect picture.count("#e0007a") == 1 and picture.contains(wrong_color_frame(48, 100).text())
+  expect picture.count(`fill="#bbb"`) == 1 and picture.contains(square(48, 134, "#bbb").text())
+  expect picture.count("#e0007a") == 1 and picture.contains(wrong_color_frame(48, 134).text())
 }
 
 test "stitches lean as they will in the band" {
-  expect sample().contains(`translate(59 177) rotate(50)" fill="#000000"`)
-  expect sample().contains(`translate(59 111) rotate(-50)" fill="#0000ff"`)
+  expect sample().contains(`translate(59 211) rotate(50)" fill="#000000"`)
+  expect sample().contains(`translate(59 145) rotate(-50)" fill="#0000ff"`)
 }
 
 test "the twist is shown for each row" {
   for row, twist in [1, 2, 3, 2] {
-    expect sample().contains(label(118, 166 - 22 * row, "{twist}").text())
+    expect sample().contains(label(118, 200 - 22 * row, "{twist}").text())
   }
 }
 
@@ -44,7 +44,9 @@ expect twist_color(-4, 8) == "hsl(208,80%,81%)"
 
 test "a yarn's name can't add markup" { expect sample().contains("&lt;script&gt; &amp; co") }
 
-fn chart_of(design: Str) -> Text { draw(bands.plan(designs.parse(design), 1, 4)) }
+fn chart_of(design: Str, title: Str = "Sampler") -> Text {
+  draw(bands.plan(designs.parse(design), 1, 4), title)
+}
 
 test "yarns that look alike can be told apart in the threading" {
   picture = chart_of("""
@@ -105,4 +107,40 @@ table WideLetter | text: Str | pixels: Int {
 test "the key has room for a name of any length" (letter: WideLetter, extra: u8) {
   length = 1 + Int(extra)
   expect room_for(letter.text.repeat(length)) >= letter.pixels * (length + 1)
+}
+
+const one_card = "color a red\nA a\nB a\nC a\nD a\nthreading S\nmotif\na"
+
+test "a title keeps its blanks, and can't add markup" {
+  expect chart_of(one_card, "<b>  &amp; </text>")
+    .contains(` xml:space="preserve">&lt;b&gt;  &amp;amp; &lt;/text&gt;</text>`)
+}
+
+test "a character that SVG can't hold doesn't spoil the chart" {
+  expect chart_of(one_card, "a\u{fffe}\u{ffff}").contains(">a\u{fffd}\u{fffd}</text>")
+}
+
+// The widest characters of their kinds in Liberation Sans and DejaVu Sans, as Chromium measures
+// them, in hundredths of the font's size. The last one takes no column in a terminal.
+table WideInTitle | text: Str  | hundredths: Int {
+  small           | "b"        | 64
+  digit           | "0"        | 64
+  small_m         | "m"        | 98
+  small_w         | "w"        | 82
+  ascii           | "@"        | 102
+  latin           | "Ǆ"        | 143
+  cyrillic        | "Щ"        | 110
+  emoji           | "😴"       | 161
+  symbol          | "‱"        | 174
+  mark            | "\u{17b7}" | 147
+}
+
+test "a chart of one card has room for a title of any length" (letter: WideInTitle, extra: u16) {
+  length = 1 + Int(extra)
+  title = letter.text.repeat(length)
+  picture = chart_of(one_card, title)
+  (before, some(_)) = picture.cut_text(">{title}</text>") else panic("the title isn't whole")
+  tag = before.cut_last('\n').1 else before
+  room = first_number(picture, `width="`) - first_number(tag, ` x="`)
+  expect 100 * room >= letter.hundredths * first_number(tag, `font-size="`) * length
 }

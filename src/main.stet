@@ -85,7 +85,7 @@ fn Output.draft_in(self, folder: Path) -> Path { "{folder}/.{@name}.draft" }
 fn outputs_for(band: Band, title: Str) -> List<Output> {
   [
     Output { name: "band.svg", contents: band_picture.draw(band) },
-    Output { name: "chart.svg", contents: chart_picture.draw(band) },
+    Output { name: "chart.svg", contents: chart_picture.draw(band, title) },
     Output { name: "chart.txt", contents: text_chart.write(band, title) },
     Output { name: "compromises.txt", contents: compromises.write(band, title) },
   ]

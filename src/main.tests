@@ -5,7 +5,7 @@ import server/scenarios { CommandResult, main_host, read_file, run_command, writ
 import ./cards { Card, Turn, Wish }
 import ./loom { arrange_by_hand, best_of_every_plan, plan_by_hand, score_by_hand, weave_by_hand }
 import ./readers {
-  KeyEntry, PicturedStitch, read_band_picture, read_chart_picture, read_text_chart,
+  ChartPicture, KeyEntry, PicturedStitch, read_band_picture, read_chart_picture, read_text_chart,
 }
 import ./samples { Sample, SampleDye, SmallDesign, dye_of, random_sample, sample_of_size }
 
@@ -475,6 +475,7 @@ fn check_text_chart(sample: Sample) {
 // Threads the cards and turns them by chart.svg alone.
 fn check_chart_picture(sample: Sample) {
   chart = read_chart_picture(saved("chart.svg"))
+  expect chart.title == "design"
   expect chart.notes == [
     "Weave from the bottom up. Turn white cells forward and gray ones backward.",
     "A pink frame marks a wrong color.",
@@ -990,6 +991,10 @@ test "arranged.txt keeps a title that came from the design's file name" with sce
 fn check_title(title: Str) {
   expect saved("chart.txt").starts_with("{title}\n\nCOLORS\n")
   expect saved("compromises.txt").starts_with("{title}\n\n")
+
+  // SVG has no way to hold these two characters.
+  expect read_chart_picture(saved("chart.svg")).title
+    == title.replace("\u{fffe}", "\u{fffd}").replace("\u{ffff}", "\u{fffd}")
 }
 
 test "the sheets have the design's title" with scenarios {
@@ -1040,7 +1045,7 @@ test "the sheets of a design with no title line have its file's name" with scena
   })
 }
 
-// All that a run left, but for the title.
+// The text sheets without their first lines, and the band's picture.
 fn saved_below_title() -> List<Text?> {
   sheets =
     ["chart.txt", "compromises.txt"].map(name => saved(name).cut('\n').1.map(rest => copy rest))
@@ -1059,9 +1064,12 @@ test "a title is on every sheet, and changes nothing else" (seed: u32, text: Tex
     write_file("design", sample.file())
     untitled = run_command(command)
     earlier = saved_below_title()
+    earlier_chart = read_chart_picture(saved("chart.svg"))
     write_file("design", "title {title}\n{sample.file()}")
     expect run_command(command) == untitled and untitled.exit_code == 0
     expect saved_below_title() == earlier
+    expect ChartPicture { ..read_chart_picture(saved("chart.svg")), title: "design" }
+      == earlier_chart
     check_title(title)
   })
 }

@@ -84,6 +84,15 @@ fn Element.get(self, name: Str) -> Str {
 
 fn Element.number(self, name: Str) -> Int { number_of(@get(name)) }
 
+fn Element.shown_text(self) -> Text {
+  @text
+    .replace("&lt;", "<")
+    .replace("&gt;", ">")
+    .replace("&quot;", "\"")
+    .replace("&#39;", "'")
+    .replace("&amp;", "&")
+}
+
 pub data PicturedStitch { fill: Text, is_rising: Bool }
 
 // Returns band.svg's stitches for each card from the left, and for each row from the bottom.
@@ -116,7 +125,7 @@ pub fn read_band_picture(svg: Str) -> List<List<PicturedStitch>> {
   columns.map(column => column.map(stitch => stitch.2))
 }
 
-data Words { x: Int, y: Int, text: Text }
+data Words { x: Int, y: Int, size: Int, text: Text }
 data Square { x: Int, y: Int, size: Int, fill: Text }
 data Oval { x: Int, y: Int, stitch: PicturedStitch }
 
@@ -138,8 +147,14 @@ fn drawing_of(svg: Str) -> Drawing {
   var drawing = Drawing {}
   for element in elements {
     if element.name == "text" {
-      text = element.text.replace("&lt;", "<")
-      words = Words { x: element.number("x"), y: element.number("y"), text }
+      has_size = element.attributes.contains(" font-size=")
+      words = Words {
+        x: element.number("x"),
+        y: element.number("y"),
+        size: if has_size { element.number("font-size") } else { elements[0].number("font-size") },
+        text: element.shown_text(),
+      }
+
       expect 0 < words.x < page.0 and 0 < words.y < page.1
       is_label = element.attributes.contains(`text-anchor="middle"`)
       if is_label { drawing.labels.push(words) } else { drawing.captions.push(words) }
@@ -184,6 +199,17 @@ fn Drawing.square_at(self, x: Int, y: Int) -> Square {
   the_only(@squares.filter(square => square.covers(x, y)))
 }
 
+// The title is the largest text. It's on the page, and well above all else that's drawn.
+fn Drawing.take_title(edit self) -> Text {
+  at = @captions.find_max_by(caption => caption.size) else panic("the chart has no text")
+  title = @captions.remove(at)
+  foot = title.y + title.size / 2
+  expect title.y >= title.size
+  expect (@captions + @labels).all(words => words.size < title.size and words.y - words.size > foot)
+  expect (@squares + @frames).all(square => square.y > foot)
+  title.text
+}
+
 // Returns labels that were found in order, once they're seen to count up from 1.
 fn numbered(take labels: List<Words>) -> List<Words> {
   expect labels.map(label => label.text) == List.filled_by(labels.size, at => "{at + 1}")
@@ -195,7 +221,12 @@ pub data PictureColumn { card: Card, cells: List<PictureCell> }
 pub data KeyEntry { yarn: Yarn, name: Text, fill: Text }
 
 // The notes are the lines of prose, from the top down.
-pub data ChartPicture { key: List<KeyEntry>, columns: List<PictureColumn>, notes: List<Text> }
+pub data ChartPicture {
+  title: Text,
+  key: List<KeyEntry>,
+  columns: List<PictureColumn>,
+  notes: List<Text>,
+}
 
 fn Drawing.cell(self, turn_x: Int, twist_x: Int, y: Int) -> PictureCell {
   square = @square_at(turn_x, y)
@@ -226,7 +257,8 @@ fn Drawing.card(self, x: Int, key: [KeyEntry]) -> Card {
 }
 
 pub fn read_chart_picture(svg: Str) -> ChartPicture {
-  drawing = drawing_of(svg)
+  var drawing = drawing_of(svg)
+  title = drawing.take_title()
   turns_x = the_only(drawing.captions.filter(caption => caption.text == "Turns")).x
   twist_x = the_only(drawing.captions.filter(caption => caption.text == "Twist")).x
 
@@ -256,5 +288,5 @@ pub fn read_chart_picture(svg: Str) -> ChartPicture {
     cells: rows.map(row => drawing.cell(cards[at].x, twist_cards[at].x, row.y)),
   })
 
-  ChartPicture { key, columns, notes }
+  ChartPicture { title, key, columns, notes }
 }
