@@ -119,3 +119,8 @@ pub fn plan(design: Design, rows: Size, limit: Limit) -> Band {
 
   Band { dyes: design.dyes, cords, rows, limit }
 }
+
+// The turns, the totals and the band's picture all come from the Band, which no title can change.
+pub proof fn title_changes_no_band(design: Design, title: Text, rows: Size, limit: Limit) {
+  claim identical(plan(Design { ..design, title }, rows, limit), plan(design, rows, limit))
+}

@@ -115,6 +115,8 @@ fn draw_card(band: Band, layout: Layout, at: Int) -> List<Html> {
 }
 
 pub fn draw(band: Band, title: Str) -> Text {
+  claim heading(title: title) called
+
   layout = Layout { cards: band.cords.size, rows: band.rows }
   var parts: List<Html> = [
     heading(left, 34, title),

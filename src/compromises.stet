@@ -108,6 +108,8 @@ pub fn summary(band: Band) -> Text {
 }
 
 pub fn write(band: Band, title: Str) -> Text {
+  claim result.starts_with("{title}\n\n")
+
   var sections = ""
   for at, cord in band.cords {
     found = find_in(cord)

@@ -191,6 +191,10 @@ fn save_and_report(outputs: [Output], report: Str, options: Options) {
   Console.print(report)
 }
 
+spec fn is_title_read(title: Str) -> Bool {
+  read_design returned _ and every read_design returned design { title == design.title }
+}
+
 fn run(options: Options) {
   // The band is planned for the weaver's own design, repeats and limit.
   claim before bands.plan(design, rows, limit) {
@@ -218,6 +222,11 @@ fn run(options: Options) {
   claim before outputs_for(band, _) {
     if options.arrange { arrangements.arrange returned band } else { bands.plan returned band }
   }
+
+  // All three sheets get the title that was read.
+  claim before chart_picture.draw(_, title) { is_title_read(title) }
+  claim before text_chart.write(_, title) { is_title_read(title) }
+  claim before compromises.write(_, title) { is_title_read(title) }
 
   // arranged.txt is saved exactly when she asks to arrange.
   claim before save(outputs, _, _) {

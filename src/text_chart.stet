@@ -45,6 +45,8 @@ fn Columns.format(self, lines: [TableLine]) -> Text {
 }
 
 pub fn write(band: Band, title: Str) -> Text {
+  claim result.starts_with("{title}\n\n")
+
   numbers = TableLine { label: "Card", cells: List.filled_by(band.cords.size, at => "{at + 1} ") }
   var threading: List<TableLine> = [numbers]
   for hole, name in hole_names {
