@@ -30,11 +30,15 @@ expect_refusal() {
   grep -q "10,000 rows and 500,000 stitches.* $3\$" err
 }
 
-design 50 > fifty
+# A title may be of any length, and this one has a million characters.
+awk 'BEGIN { for (word = 0; word < 200000; word++) printf "belt."; print "" }' > title
+{ printf 'title '; cat title; design 50; } > fifty
 "$PROGRAM" fifty band --repeat 2500 --limit "$limit" > out
 grep -q '^50 cards, 10,000 rows: ' out
 test "$(grep -c '^Row ' band/chart.txt)" = 10000
 test "$(grep -c '^<use ' band/band.svg)" = 500000
+for sheet in chart.txt compromises.txt; do head -n 1 "band/$sheet" | cmp - title; done
+grep 'xml:space' band/chart.svg | sed 's/<[^>]*>//g' | cmp - title
 
 expect_refusal fifty 2501 2,500
 expect_refusal fifty 300000 2,500
