@@ -26,6 +26,7 @@ If a card has many of those, try swapping its S for a Z, or let `--arrange` choo
 ## A design
 
     // Chevrons
+    title Chevrons for a belt
     color . ivory  // the ground
     color # #a3302a madder red
 
@@ -41,6 +42,11 @@ If a card has many of those, try swapping its S for a Z, or let `--arrange` choo
     ##....##
     #..##..#
 
+- `title` is optional, and may come once, anywhere before `motif`. The rest of its line, which can't
+  be empty, goes at the top of chart.svg, chart.txt and compromises.txt. Without it, the title is
+  the file's name, less its folders, one final `.txt` and the blanks at its ends, so
+  `belts/hearts.v2.txt` is titled `hearts.v2`. What a line couldn't hold, such as a line break,
+  becomes `?`, and if nothing is left, the title is `Untitled`.
 - `color` gives a symbol, a CSS color as one word, and a name if you like. A symbol is any printable
   ASCII character but `?` and `/`.
 - `A` to `D` give the yarn in that hole of each card, from left to right, and `threading` gives each
@@ -74,10 +80,11 @@ prints:
     Card 3: .##. S becomes ..## S
     Card 14: .##. Z becomes ..## Z
 
-A fifth file, arranged.txt, is your design with the new threading and without its comments. Running
-it without `--arrange`, with the same limit and repeats, gives the same totals and four files. Such
-a run never touches arranged.txt, so one that's left in the folder may be of an earlier band. To
-arrange it again, save into another folder, since a design is never overwritten.
+A fifth file, arranged.txt, is your design with the new threading and without its comments. It has a
+`title` line even if your title came from the file's name. Running it without `--arrange`, with the
+same limit and repeats, gives the same totals and four files. Such a run never touches arranged.txt,
+so one that's left in the folder may be of an earlier band. To arrange it again, save into another
+folder, since a design is never overwritten.
 
 ## Exit codes and size
 It exits with 0 when the files are saved, even if there are compromises, with 1 for a mistake in the
@@ -141,6 +148,7 @@ Proved, for any cards, motif and limit, whenever planning returns (src/rules.ste
   limit. A kept card and its plan are unchanged.
 - For any other card, no order of its threads, S or Z, has a better plan within the limit, and ties
   are settled in the order given above. A card is changed only for a strictly better plan.
+- Two designs that differ only in their titles are planned as the very same band.
 
 Those proofs start from a design that has been read, and stop at the stitches, cells and numbers.
 They don't cover where those are put in the files, or the words around them.
@@ -152,6 +160,8 @@ Proved of the command:
   the arranged band. Otherwise it draws the band as written.
 - arranged.txt is among the files to be saved exactly when `--arrange` is given. The design that's
   passed on to be written there is the one that was read, with the arranged band's cards.
+- It passes the title that it read to all three sheets. The texts for chart.txt and compromises.txt
+  begin with that title and an empty line.
 - It never plans a band that's over either cap, and changes no file or folder if it's asked for one.
   Once it has read a design, it goes on to plan any band that's within both.
 - The number that it works out as the largest `--repeat` fits both caps, and one more doesn't.
@@ -164,6 +174,10 @@ Only tested:
   tried a chart on a real loom.
 - Reading the options and a design, its `keep` line included, and finding its mistakes. Generated
   designs are run with and without comments, and have to give the same output and files.
+- Finding the title, in its line or in the file's name, and how chart.svg shows it. Generated designs
+  are run with and without a title, and have to give the same output, band.svg and turns. The room
+  for a title is tested against the widest characters of Liberation Sans and DejaVu Sans, so a long
+  run of wider ones, in another font, could pass the chart's edge.
 - The lines that `--arrange` prints, and the text of arranged.txt. That it gives the same totals and
   four files is tested on generated designs, and by test/arrange.sh at up to 50 cards by 10,000 rows.
 - That a run without `--arrange` leaves an existing arranged.txt alone, and that one with it refuses
