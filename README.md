@@ -150,16 +150,13 @@ Proved, for any cards, motif and limit, whenever planning returns (src/rules.ste
   are settled in the order given above. A card is changed only for a strictly better plan.
 - Two designs that differ only in their titles are planned as the very same band.
 
-Those proofs start from a design that has been read, and stop at the stitches, cells and numbers.
-They don't cover where those are put in the files, or the words around them.
-
 Proved of the command:
 - It changes no file until a design has been read with no mistake found.
 - It plans the design that it read, with the repeats and the limit that it read from the options.
-- It arranges that band only with `--arrange`, around the kept cards that it read, and then draws
-  the arranged band. Otherwise it draws the band as written.
-- arranged.txt is among the files to be saved exactly when `--arrange` is given. The design that's
-  passed on to be written there is the one that was read, with the arranged band's cards.
+- With `--arrange`, it arranges that band around your kept cards, and passes the result on to be
+  drawn. Without it, it arranges nothing, and passes on the band as you wrote it.
+- arranged.txt is among the files to be saved exactly when `--arrange` is given, and is given the
+  arranged cards.
 - It passes the title that it read to all three sheets. The texts for chart.txt and compromises.txt
   begin with that title and an empty line.
 - It never plans a band that's over either cap, and changes no file or folder if it's asked for one.
@@ -169,7 +166,11 @@ Proved of the command:
   Another program could still move files after the check.
 - No new file gets its name until every old file that the run replaces has been removed.
 
-Only tested:
+All of those proofs start from a design that has been read, and stop at the stitches, cells and
+numbers, with each yarn known by its symbol. Putting those in the right places in the files, with
+the right colors, names and words, is only tested.
+
+Also only tested:
 - That the model of a card matches one whose threads are moved from corner to corner. Nobody has
   tried a chart on a real loom.
 - Reading the options and a design, its `keep` line included, and finding its mistakes. Generated
@@ -178,8 +179,10 @@ Only tested:
   are run with and without a title, and have to give the same output, band.svg and turns. The room
   for a title is tested against the widest characters of Liberation Sans and DejaVu Sans, so a long
   run of wider ones, in another font, could pass the chart's edge.
-- The lines that `--arrange` prints, and the text of arranged.txt. That it gives the same totals and
-  four files is tested on generated designs, and by test/arrange.sh at up to 50 cards by 10,000 rows.
+- The lines that are printed, and that their totals are those of the right band.
+- That arranged.txt has your colors, kept cards and motif, and that running it gives the same totals
+  and four files. That's tested on generated designs, and by test/arrange.sh at up to 50 cards by
+  10,000 rows.
 - That a run without `--arrange` leaves an existing arranged.txt alone, and that one with it refuses
   a write-protected or linked one.
 - The line that refuses a band for its size, and that a band at both caps gets saved. test/caps.sh
