@@ -208,6 +208,44 @@ test "a // with no blank before it starts no comment" with scenarios {
   })
 }
 
+const checks_threading = """
+  color . ivory
+  color # #a3302a madder red
+  A #.
+  B .#
+  C #.
+  D .#
+  threading SZ
+
+  """
+
+const checks = checks_threading + "motif\n..\n#?\n.#\n"
+
+test "a line break in a comment is pointed out, and nothing is saved" with scenarios {
+  (design, option, line) = each(
+    (checks.replace("..\n#?\n.#\n", ".. // top\r#?\r.#\r"), "", 9),
+    (checks.replace("motif", "// leave the edge alone\u{2028}keep 1\nmotif"), "--arrange", 8),
+    (checks.replace("#?\n", "#? // middle\u{2029}"), "", 10),
+    ("// Checks\n{checks}".replace("\n", "\r"), "", 1),
+  )
+
+  with_tool(() => {
+    write_file("band.txt", design)
+    expect run_command("band.txt out {option}")
+      == refusal(1, "band.txt:{line}: a comment has a line break in it")
+    expect not main_host().edit_disk(disk => disk.is_folder("out"))
+  })
+}
+
+test "a comment may end with a line break that hides nothing" with scenarios {
+  motif = "motif\r\n.. // top\r \t\r\n#? // middle\u{2028}\r\n.# // bottom\r"
+  with_tool(() => {
+    write_file("band.txt", checks_threading.replace("\n", " // note\r\n") + motif)
+    expect run_command("band.txt out")
+      == CommandResult { stdout: "2 cards, 3 rows: 0 wrong colors, 1 reversal, 0 rough slants.\n" }
+  })
+}
+
 const chevrons = """
   color . ivory
   color # #a3302a madder red
