@@ -42,6 +42,54 @@ test "a line that's only a comment is skipped, whatever blanks or marks come bef
   expect parse(start + sample) == parse(sample)
 }
 
+test "a design is read as an editor shows it, or else refused" (seed: u32) {
+  lines = "keep 1\ntitle Hearts\n{random_sample(seed).file()}".lines()
+    .map(line => { "{line}{sim.one_of(["", " //", "\t// note", "\n// note"])}" })
+
+  // An editor ends a line at any of these, as it does at a line feed.
+  line_break = sim.one_of(["\r", "\u{2028}", "\u{2029}"])
+  shown = parse(lines.join("\n"))
+  for at in 1..lines.size {
+    pasted = "{lines[..at].join("\n")}{line_break}{lines[at..].join("\n")}"
+    design = parse(pasted) catch Mistake(_) { continue }
+    expect design == shown
+  }
+}
+
+table InComment       | text: Str  | is_break: Bool | may_follow_break: Bool {
+  space               | " "        | false          | true
+  tab                 | "\t"       | false          | true
+  carriage_return     | "\r"       | true           | true
+  line_separator      | "\u{2028}" | true           | false
+  paragraph_separator | "\u{2029}" | true           | false
+  form_feed           | "\u{c}"    | false          | false
+  next_line           | "\u{85}"   | false          | false
+  slashes             | " //"      | false          | false
+  symbol              | "#"        | false          | false
+}
+
+test "a comment is a mistake just when it hides something after a line break" (
+  comment: List<InComment>,
+) {
+  var is_mistake = false
+  for at, piece in comment {
+    if piece.is_break and comment[at + 1..].any(later => not later.may_follow_break) {
+      is_mistake = true
+    }
+  }
+
+  for at in 0..sample.lines().size {
+    var lines = sample.lines().map(line => copy line)
+    lines[at].add(" //{comment.map(piece => piece.text).join("")}")
+    file = lines.join("\n")
+    if is_mistake {
+      expect parse(file) fails Mistake { line: at + 1, message: "a comment has a line break in it" }
+    } else {
+      expect parse(file) == parse(sample)
+    }
+  }
+}
+
 // Returns the complaint about the sample once it has been edited.
 fn complaint(before: Str, after: Str) -> Text {
   _ = parse(sample.replace(before, after)) catch Mistake(mistake) {

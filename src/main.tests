@@ -161,7 +161,13 @@ test "a comment needn't be UTF-8, but the rest of a design must be" with scenari
     expect run_command("comment out") == run_command("arrow out")
 
     // That's reported ahead of any mistake, such as a character that can't be printed.
-    write_file("name", concat([each("", "\u{1b}\n"), "color e tan ", ecru, "\n", arrow]))
+    write_file("name", concat([
+      each("", "\u{1b}\n", "// a\rb\n"),
+      "color e tan ",
+      ecru,
+      "\n",
+      arrow,
+    ]))
     expect run_command("name out") == refusal(2, "name: it isn't UTF-8 text")
   })
 }
@@ -638,13 +644,19 @@ test "weaving by chart.svg alone gives the pictured band" (seed: u32) with scena
 }
 
 // Gives about half of the lines a comment, which begins with something that has a meaning
-// elsewhere.
+// elsewhere. It has a line break only where that hides nothing.
 fn with_comments(lines: [Text], remark: [u8]) -> List<List<u8>> {
+  var unbroken = copy remark
+  for line_break in ["\n", "\r", "\u{2028}", "\u{2029}"] {
+    unbroken = unbroken.replace(line_break, " ")
+  }
+
   lines.map(line => {
     if Sim.below(2) == 0 { return copy line.bytes }
     blank = sim.one_of([" ", "\t", " \t "])
-    start = sim.one_of(["", "/", " // ", "\t//", "motif", "a?", "\r", "\u{1b}"])
-    concat([line, blank, "//", start, remark.filter(byte => byte != '\n')])
+    start = sim.one_of(["", "/", " // ", "\t//", "motif", "a?", "\u{1b}"])
+    end = sim.one_of(["", "", "\r", "\r \t\r", "\u{2028}", "\u{2029}\r "])
+    concat([line, blank, "//", start, unbroken, end])
   })
 }
 
