@@ -9,7 +9,7 @@
 6. Every stitch that differs from my motif is in the list of compromises, and no other is called wrong.
 7. A mistake in my design is pointed out and never guessed at, and my design file is never overwritten.
 8. A band of over 10,000 rows or 500,000 stitches is never planned, and asking for one leaves my folder as it was. No band within both caps is refused for its size.
-9. Adding a comment to any line of my design, after a blank, changes nothing that's printed or saved.
+9. A comment never hides what follows a carriage return, U+2028 or U+2029. That's a mistake, unless only blanks and carriage returns follow on that line. Adding any other comment to any line of my design, after a blank, changes nothing that's printed or saved.
 10. With `--arrange`, every card has exactly the threads that I gave it, and a kept card is as I wrote it. For any other, no order of its threads, S or Z, has a better plan within my limit.
 11. Running `arranged.txt` without `--arrange`, with the same limit and repeats, gives the same line of totals and the same four files.
 12. A failed run with `--arrange` never leaves files of two bands. A run without it never touches `arranged.txt`, and may take it as its design.
@@ -37,6 +37,6 @@
 - `arranged.txt` is saved even if no card changed. It spells each color as I did, lists my kept cards in order with neighbors joined into ranges, and has no `keep` line if I kept none.
 - A run without `--arrange` leaves an earlier `arranged.txt` in the folder, even if that's of another band than the four new files.
 - `arranged.txt` always has a `title` line, even if the title came from my file's name. Otherwise its sheets would be titled `arranged`, against rule 11.
-- A title's blanks are spaces and tabs. Those inside it are kept, and `chart.svg` shows a tab as a space.
+- Blanks are spaces and tabs. Those inside a title are kept, and `chart.svg` shows a tab as a space.
 - A title comes from the file name that I typed, even if that's a link. Only a `.txt` in small letters is dropped, and each byte that isn't UTF-8 becomes one `?`.
 - `chart.svg` is made wider for a long title, which is never shrunk, wrapped or cut. It shows U+FFFE and U+FFFF as U+FFFD, since SVG can't hold them.

@@ -58,8 +58,10 @@ If a card has many of those, try swapping its S for a Z, or let `--arrange` choo
   first. Write `?` where any color will do.
 - Spaces between symbols and blank lines are ignored.
 - A `//` that starts a line, or follows a space or a tab, starts a comment. That runs to the end of
-  the line, and is ignored whatever it holds. Any other `//` is read as it stands, so a yarn may be
-  named `lot 12//4`.
+  the line. Any other `//` is read as it stands, so a yarn may be named `lot 12//4`.
+- Lines end, and are counted, at line feeds only. Your editor may also break a line at a carriage
+  return, U+2028 or U+2029, so one of those in a comment is a mistake, unless only blanks and
+  carriage returns follow it on that line. Otherwise a comment is ignored whatever it holds.
 
 Cards start with A at the top nearest you, B below it, and D at the top farthest from you. Forward
 turns (top edge away from you) then show A, B, C, D, and backward turns show D, C, B, A. A reversal
@@ -174,7 +176,8 @@ Also only tested:
 - That the model of a card matches one whose threads are moved from corner to corner. Nobody has
   tried a chart on a real loom.
 - Reading the options and a design, its `keep` line included, and finding its mistakes. Generated
-  designs are run with and without comments, and have to give the same output and files.
+  designs are run with and without comments, and have to give the same output and files. With another
+  line break in place of a line feed, they have to be read the same or refused.
 - Finding the title, in its line or in the file's name, and how chart.svg shows it. Generated designs
   are run with and without a title, and have to give the same output, band.svg and turns. The room
   for a title is tested against the widest characters of Liberation Sans and DejaVu Sans, so a long

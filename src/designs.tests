@@ -43,8 +43,11 @@ test "a line that's only a comment is skipped, whatever blanks or marks come bef
 }
 
 test "a design is read as an editor shows it, or else refused" (seed: u32) {
-  lines = "keep 1\ntitle Hearts\n{random_sample(seed).file()}".lines()
-    .map(line => { "{line}{sim.one_of(["", " //", "\t// note", "\n// note"])}" })
+  var lines = List<Text>()
+  for line in "keep 1\ntitle Hearts\n{random_sample(seed).file()}".lines() {
+    lines.push("{line}{sim.one_of(["", " //", "\t// note"])}")
+    if Sim.below(3) == 0 { lines.push(sim.one_of(["", " \t", "// note"])) }
+  }
 
   // An editor ends a line at any of these, as it does at a line feed.
   line_break = sim.one_of(["\r", "\u{2028}", "\u{2029}"])
