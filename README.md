@@ -23,6 +23,10 @@ Each card's plan has the fewest wrong colors that the limit allows. Ties go to f
 then to fewer *rough slants*, which are stitches that lean against a diagonal outline in the motif.
 If a card has many of those, try swapping its S for a Z, or let `--arrange` choose.
 
+In print, a chart.svg that's too wide shrinks to the paper's width and keeps its shape, so very wide
+charts print small. On screen it keeps its full size. A long chart runs over several pages, and may
+break inside a row.
+
 ## A design
 
     // Chevrons
@@ -196,7 +200,9 @@ Also only tested:
   and one of 112 rows. Those of 3 cards and up to 8 rows are also compared with every possible plan.
   A script checks the colors and reversals of 100 cards by 2,000 rows against chart.txt.
 - The outlines of the stitches in band.svg, and the shading of twist in chart.svg, by a few examples.
-  No test renders a picture, or looks at the fringes.
+  No test looks at a rendered picture, or at the fringes.
+- That chart.svg fits the paper, and has its full size on screen. test/print.py measures that in
+  Chromium, on upright Letter paper, for up to 1,000 cards. It's skipped if there's no Chromium.
 - That the command doesn't crash, and reports a file that it couldn't save.
 - What the folder holds after a kill, a power cut, a failing disk or two runs at once, on a
   simulated machine.

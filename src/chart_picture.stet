@@ -22,6 +22,11 @@ const setup_notes = [
   "An S card turned forward makes a stitch that leans like /.",
 ]
 
+// In print, a chart that's too wide shrinks to the paper. Chromium rounds the paper's width up, so
+// this leaves a pixel to spare.
+const print_style: Html =
+  `<style>@media print { svg { max-width: calc(100% - 1px); height: auto } }</style>`
+
 // Where the parts of the chart go.
 data Layout { cards: Int, rows: Int }
 
@@ -159,6 +164,7 @@ pub fn draw(band: Band, title: Str) -> Text {
   picture: Html = """
     <svg xmlns="http://www.w3.org/2000/svg" width="{width}" height="{height}" viewBox="0 0 {width} {height}" font-family="sans-serif" font-size="{font_size}">
     <title>Turning chart</title>
+    {print_style}
     <rect width="{width}" height="{height}" fill="#fff"/>
     {parts}</svg>
 
