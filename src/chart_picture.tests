@@ -120,6 +120,20 @@ test "a character that SVG can't hold doesn't spoil the chart" {
   expect chart_of(one_card, "a\u{fffe}\u{ffff}").contains(">a\u{fffd}\u{fffd}</text>")
 }
 
+test "the picture's name, which a browser can print on every page, is the band's title" {
+  expect chart_of(one_card, "hearts").contains("<title>hearts</title>")
+}
+
+test "a card is numbered above its turns and its twist" {
+  lines = chart_of(one_card).lines()
+  cell_line = lines.first_where(line => line.starts_with("<rect x=")) else panic("there is no cell")
+  above = lines.filter(line => {
+    line.ends_with(">1</text>") and first_number(line, ` y="`) < first_number(cell_line, ` y="`)
+  })
+
+  expect above.map(line => first_number(line, ` x="`)) == [59, 129]
+}
+
 // The widest characters of their kinds in Liberation Sans and DejaVu Sans, as Chromium measures
 // them, in hundredths of the font's size. The last one takes no column in a terminal.
 table WideInTitle | text: Str  | hundredths: Int {
