@@ -1108,7 +1108,7 @@ test "a title is on every sheet, and changes nothing else" (seed: u32, text: Tex
 
   // A design refuses what can't be printed, and a // after a blank would start a comment.
   printable = text.char_list().filter(c => not c.is_unsafe_to_print()).map(c => "{c}").join("")
-  start = sim.one_of(["motif", "keep 1", "Card  1", "</text>", "&amp;", "a\tb"])
+  start = sim.one_of(["motif", "keep 1", "Card  1", "</text>", "</title>", "&amp;", "a\tb"])
   title = "{start}{printable.replace(" //", " ./")}."
   with_tool(() => {
     write_file("design", sample.file())

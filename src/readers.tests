@@ -259,6 +259,9 @@ fn Drawing.card(self, x: Int, key: [KeyEntry]) -> Card {
 pub fn read_chart_picture(svg: Str) -> ChartPicture {
   var drawing = drawing_of(svg)
   title = drawing.take_title()
+
+  // A later page has only the picture's name to say which band it's of.
+  expect the_only(elements_of(svg).filter(element => element.name == "title")).shown_text() == title
   turns_x = the_only(drawing.captions.filter(caption => caption.text == "Turns")).x
   twist_x = the_only(drawing.captions.filter(caption => caption.text == "Twist")).x
 
@@ -282,6 +285,15 @@ pub fn read_chart_picture(svg: Str) -> ChartPicture {
   twist_cards = numbered(numbers.filter(label => label.y > rows[0].y and label.x > twist_x))
   twist_rows = numbered(numbers.filter(label => cards[cards.size - 1].x < label.x < twist_x))
   expect twist_rows.map(row => row.y) == rows.map(row => row.y) and twist_cards.size == cards.size
+
+  // The first page has the same numbers above the top row, clear of the cells and the captions.
+  heads = numbers.filter(label => label.y < rows[rows.size - 1].y)
+  expect heads.map(head => (head.x, copy head.text))
+    == (cards + twist_cards).map(foot => (foot.x, copy foot.text))
+  for head in heads {
+    expect drawing.squares.all(square => square.y > head.y)
+    expect drawing.captions.all(caption => caption.y < head.y - head.size or caption.y > hole_a.y)
+  }
 
   columns = List.filled_by(cards.size, at => PictureColumn {
     card: drawing.card(cards[at].x, key),
