@@ -13,7 +13,7 @@
 10. With `--arrange`, every card has exactly the threads that I gave it, and a kept card is as I wrote it. For any other, no order of its threads, S or Z, has a better plan within my limit.
 11. Running `arranged.txt` without `--arrange`, with the same limit and repeats, gives the same line of totals and the same four files.
 12. A failed run with `--arrange` never leaves files of two bands. A run without it never touches `arranged.txt`, and may take it as its design.
-13. `chart.svg`, `chart.txt` and `compromises.txt` all have the same title. It's that of my `title` line, or else the one that my design's file name gives.
+13. `chart.svg`, `chart.txt` and `compromises.txt` all have the same title, which is also `chart.svg`'s name in a browser. It's that of my `title` line, or else the one that my design's file name gives.
 14. A title never changes a turn, a total or the picture of the band.
 
 ## Other rules

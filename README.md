@@ -25,7 +25,8 @@ If a card has many of those, try swapping its S for a Z, or let `--arrange` choo
 
 In print, a chart.svg that's too wide shrinks to the paper's width and keeps its shape, so very wide
 charts print small. On screen it keeps its full size. A long chart runs over several pages, and may
-break inside a row.
+break inside a row. The picture's name is the band's title, so turn on the browser's headers to have
+that on every page. The cards are numbered above the top row and below row 1.
 
 ## A design
 
@@ -182,10 +183,10 @@ Also only tested:
 - Reading the options and a design, its `keep` line included, and finding its mistakes. Generated
   designs are run with and without comments, and have to give the same output and files. With another
   line break in place of a line feed, they have to be read the same or refused.
-- Finding the title, in its line or in the file's name, and how chart.svg shows it. Generated designs
-  are run with and without a title, and have to give the same output, band.svg and turns. The room
-  for a title is tested against the widest characters of Liberation Sans and DejaVu Sans, so a long
-  run of wider ones, in another font, could pass the chart's edge.
+- Finding the title, in its line or in the file's name, and how chart.svg shows it and is named by
+  it. Generated designs are run with and without a title, and have to give the same output, band.svg
+  and turns. The room for a title is tested against the widest characters of Liberation Sans and
+  DejaVu Sans, so a long run of wider ones, in another font, could pass the chart's edge.
 - The lines that are printed, and that their totals are those of the right band.
 - That arranged.txt has your colors, kept cards and motif, and that running it gives the same totals
   and four files. That's tested on generated designs, and by test/arrange.sh at up to 50 cards by

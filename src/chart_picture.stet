@@ -8,7 +8,7 @@ import ./cards { Slant, Yarn, hole_names }
 
 const cell = 22
 const left = 48
-const top = 134
+const top = 156
 const panel_gap = 48
 const min_width = 560
 const font_size = 12
@@ -33,6 +33,9 @@ data Layout { cards: Int, rows: Int }
 fn Layout.turns_x(self, card: Int) -> Int { left + card * cell }
 fn Layout.twist_x(self, card: Int) -> Int { @turns_x(@cards) + panel_gap + card * cell }
 fn Layout.row_y(self, row: Int) -> Int { top + (@rows - 1 - row) * cell }
+
+// The cards are numbered above the rows too, since a printed chart may take several pages.
+const head_y = top - cell
 
 // Line 0 below the rows has the cards' numbers, and the threading follows it.
 fn Layout.foot_y(self, line: Int) -> Int { top + (@rows + line) * cell }
@@ -109,8 +112,11 @@ fn draw_card(band: Band, layout: Layout, at: Int) -> List<Html> {
     parts.push(label(twist_x, y, "{stitch.twist}"))
   }
 
-  parts.push(label(x, layout.foot_y(0), "{at + 1}"))
-  parts.push(label(twist_x, layout.foot_y(0), "{at + 1}"))
+  for y in [head_y, layout.foot_y(0)] {
+    parts.push(label(x, y, "{at + 1}"))
+    parts.push(label(twist_x, y, "{at + 1}"))
+  }
+
   for hole, yarn in cord.card.holes {
     parts.push(threaded_hole(x, layout.foot_y(1 + hole), yarn, band.dye(yarn).color))
   }
@@ -128,8 +134,8 @@ pub fn draw(band: Band, title: Str) -> Text {
     caption(left, 62, "Weave from the bottom up. Turn white cells forward and gray ones backward."),
     caption(left, 80, "A pink frame marks a wrong color."),
     caption(left, 98, "Twist is in quarter turns, with a limit of {band.limit} either way."),
-    caption(left, top - 8, "Turns"),
-    caption(layout.twist_x(0), top - 8, "Twist"),
+    caption(left, head_y - 8, "Turns"),
+    caption(layout.twist_x(0), head_y - 8, "Twist"),
   ]
 
   for at in 0..band.cords.size { parts.append(draw_card(band, layout, at)) }
@@ -163,7 +169,7 @@ pub fn draw(band: Band, title: Str) -> Text {
   height = y + cell
   picture: Html = """
     <svg xmlns="http://www.w3.org/2000/svg" width="{width}" height="{height}" viewBox="0 0 {width} {height}" font-family="sans-serif" font-size="{font_size}">
-    <title>Turning chart</title>
+    <title>{title}</title>
     {print_style}
     <rect width="{width}" height="{height}" fill="#fff"/>
     {parts}</svg>

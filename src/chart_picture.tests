@@ -23,18 +23,18 @@ fn sample() -> Text {
 
 test "only the backward turn is shaded, and only the wrong color is framed" {
   picture = sample()
-  expect picture.count(`fill="#bbb"`) == 1 and picture.contains(square(48, 134, "#bbb").text())
-  expect picture.count("#e0007a") == 1 and picture.contains(wrong_color_frame(48, 134).text())
+  expect picture.count(`fill="#bbb"`) == 1 and picture.contains(square(48, 156, "#bbb").text())
+  expect picture.count("#e0007a") == 1 and picture.contains(wrong_color_frame(48, 156).text())
 }
 
 test "stitches lean as they will in the band" {
-  expect sample().contains(`translate(59 211) rotate(50)" fill="#000000"`)
-  expect sample().contains(`translate(59 145) rotate(-50)" fill="#0000ff"`)
+  expect sample().contains(`translate(59 233) rotate(50)" fill="#000000"`)
+  expect sample().contains(`translate(59 167) rotate(-50)" fill="#0000ff"`)
 }
 
 test "the twist is shown for each row" {
   for row, twist in [1, 2, 3, 2] {
-    expect sample().contains(label(118, 200 - 22 * row, "{twist}").text())
+    expect sample().contains(label(118, 222 - 22 * row, "{twist}").text())
   }
 }
 
