@@ -447,6 +447,31 @@ test "a write-protected file is refused, and the earlier band stays as it was" w
   })
 }
 
+fn link(at: Str, target: Str) {
+  main_host().edit_disk(disk => {
+    with Fs, Disk, FileInfo, FileControl = edit disk {
+      file_details.make_symlink(system.any_path(target), system.any_path(at))
+    }
+  })
+}
+
+fn make_belt_with_links() {
+  write_file("library/hearts.txt", arrow)
+  write_file("belt/notes", "mine")
+  link("belt/design.txt", "../library/hearts.txt")
+  link("belt/designs", "../library")
+}
+
+test "a design may be linked from the output folder" with scenarios {
+  (path, title) = each(("belt/design.txt", "design"), ("belt/designs/hearts.txt", "hearts"))
+  with_tool(() => {
+    make_belt_with_links()
+    expect run_command("{path} belt") == run_command("arrow out")
+    expect not files_in("belt").has(none)
+    expect read_file("belt/chart.txt") == saved("chart.txt").replace("arrow", title)
+  })
+}
+
 // Some of the band's files may be missing, but there are none of any other band.
 fn has_only(found: [Text?], band: [Text?]) -> Bool {
   List.filled_by(found.size, at => found[at] is none or found[at] == band[at]).all(fits => fits)

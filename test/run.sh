@@ -55,6 +55,17 @@ mv linked/chart.txt linked/arranged.txt
 expect_exit 2 "$PROGRAM" linked/mine linked --arrange
 cmp design linked/mine
 
+# A design may be linked from the output folder, by itself or by its folder.
+mkdir library belt
+cp design library/hearts.txt
+ln -s ../library/hearts.txt belt/design.txt
+ln -s ../library belt/designs
+for name in design designs/hearts; do
+  expect_exit 0 "$PROGRAM" "belt/$name.txt" belt
+  test "$(head -n 1 belt/chart.txt)" = "${name#*/}"
+  cmp band/band.svg belt/band.svg
+done
+
 # Only a run that arranges minds a link named arranged.txt, wherever that leads.
 for target in mine nowhere ../design; do
   rm -rf five
