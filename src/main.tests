@@ -472,6 +472,86 @@ test "a design may be linked from the output folder" with scenarios {
   })
 }
 
+// These are all names for library/hearts.txt.
+const design_paths = [
+  "library/hearts.txt",
+  "linked.txt",
+  "belt/design.txt",
+  "belt/twice.txt",
+  "belt/absolute.txt",
+  "belt/designs/hearts.txt",
+  "belt/designs/../library/hearts.txt",
+  "sash/./design.txt",
+  "/here/belt/design.txt",
+]
+
+// Each is a folder as it's typed, and how the paths of its files really begin.
+const folder_paths = [
+  ("belt", "belt/"),
+  ("sash", "belt/"),
+  ("/here/belt", "belt/"),
+  ("library/../belt", "belt/"),
+  ("belt/designs", "library/"),
+  ("belt/new/deep", "belt/new/deep/"),
+  (".", ""),
+]
+
+fn make_many_links() {
+  make_belt_with_links()
+  link("linked.txt", "belt/design.txt")
+  link("belt/twice.txt", "design.txt")
+  link("belt/absolute.txt", "/here/library/hearts.txt")
+  link("sash", "belt")
+}
+
+fn all_files() -> Map<Text, List<u8>> { main_host().edit_disk(disk => copy disk.files) }
+
+// The paths of the files that have been made, changed or removed, anywhere on the disk.
+fn changed_since(earlier: Map<Text, List<u8>>) -> Set<Text> {
+  now = all_files()
+  Set.of((earlier.keys() + now.keys()).filter(path => earlier.get(path) != now.get(path)))
+}
+
+test "however the design and the folder are named, just the four files are saved" with scenarios {
+  design = design_paths[each(0..design_paths.size)]
+  (folder, place) = folder_paths[each(0..folder_paths.size)]
+  with_tool(() => {
+    make_many_links()
+    write_file("library/hearts.txt", "title Arrow\n{arrow}")
+    plain = run_command("library/hearts.txt out")
+    earlier = all_files()
+    expect run_command("{design} {folder}") == plain and plain.exit_code == 0
+    expect changed_since(earlier) == Set.of(file_names.map(name => "{place}{name}"))
+    expect files_in("./{place}") == files_in("out")
+  })
+}
+
+type DesignPick = Int where 0 <= it < design_paths.size
+type FolderPick = Int where 0 <= it < folder_paths.size
+
+test "a link in a saved file's place leads no write to the design, or out of the folder" (
+  design_at: DesignPick,
+  folder_at: FolderPick,
+  is_draft: Bool,
+) with scenarios {
+  (folder, place) = folder_paths[folder_at]
+  names = file_names.map(name => copy name) + ["arranged.txt"]
+  name = names[Sim.below(names.size)]
+  planted = if is_draft { "{place}.{name}.draft" } else { "{place}{name}" }
+  target = sim.one_of(["library/hearts.txt", "belt/design.txt", "belt/notes", "nowhere", "library"])
+  design = if Sim.below(4) == 0 { copy planted } else { copy design_paths[design_at] }
+  with_tool(() => {
+    make_many_links()
+    write_file("{place}kept", "mine")
+    link(planted, "/here/{target}")
+    earlier = all_files()
+    ran = run_command("{design} {folder} --arrange")
+    expect is_draft or ran.exit_code != 0
+    expect changed_since(earlier)
+      == Set.of(if ran.exit_code == 0 { names.map(saved => "{place}{saved}") } else { [] })
+  })
+}
+
 // Some of the band's files may be missing, but there are none of any other band.
 fn has_only(found: [Text?], band: [Text?]) -> Bool {
   List.filled_by(found.size, at => found[at] is none or found[at] == band[at]).all(fits => fits)
