@@ -158,6 +158,7 @@ Proved, for any cards, motif and limit, whenever planning returns (src/rules.ste
 - Two designs that differ only in their titles are planned as the very same band.
 
 Proved of the command:
+- It reads no file's contents but those of the design that you named.
 - It changes no file until a design has been read with no mistake found.
 - It plans the design that it read, with the repeats and the limit that it read from the options.
 - With `--arrange`, it arranges that band around your kept cards, and passes the result on to be

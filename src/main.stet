@@ -16,7 +16,13 @@ import ./text_chart
 
 // Nothing is saved until the design has been read without a mistake, and only `save` changes files.
 claim before save(_, _, _) { designs.parse returned _ }
-claim never uses files except [files.read, save]
+claim never uses files except [io.read, save]
+
+// No file's contents are read but those of the design that the command names.
+claim before io.read(path, _) {
+  cli.read<Options> returned _
+    and every cli.read<Options> returned options { path == options.design.path() }
+}
 
 // No band over either cap is planned, and nothing is saved unless a band has been.
 claim before bands.plan(design, rows, _) { rows <= 10_000 and rows * design.cards.size <= 500_000 }
@@ -117,7 +123,7 @@ fn save(outputs: [Output], folder: Path, design: Path) {
   }
 
   claim never uses files except [
-    files.read,
+    io.is_same_file,
     io.make_folders,
     io.lock,
     io.stage,
