@@ -15,6 +15,7 @@
 12. A failed run with `--arrange` never leaves files of two bands. A run without it never touches `arranged.txt`, and may take it as its design.
 13. `chart.svg`, `chart.txt` and `compromises.txt` all have the same title, which is also `chart.svg`'s name in a browser. It's that of my `title` line, or else the one that my design's file name gives.
 14. A title never changes a turn, a total or the picture of the band.
+15. However I name the design and the folder, no file is written outside that folder, and no file's contents are read but my design's.
 
 ## Other rules
 - Slant decides only between plans that tie on wrong colors and on reversals.

@@ -23,6 +23,9 @@ Each card's plan has the fewest wrong colors that the limit allows. Ties go to f
 then to fewer *rough slants*, which are stitches that lean against a diagonal outline in the motif.
 If a card has many of those, try swapping its S for a Z, or let `--arrange` choose.
 
+Your design may be a symbolic link, or be in a linked folder, even inside the folder that you save in.
+If the name of a file to be saved is a link, the run is refused.
+
 In print, a chart.svg that's too wide shrinks to the paper's width and keeps its shape, so very wide
 charts print small. On screen it keeps its full size. A long chart runs over several pages, and may
 break inside a row. The picture's name is the band's title, so turn on the browser's headers to have
@@ -194,6 +197,8 @@ Also only tested:
   10,000 rows.
 - That a run without `--arrange` leaves an existing arranged.txt alone, and that one with it refuses
   a write-protected or linked one.
+- That a design can be read through links, that a link in a saved file's place is refused, and that
+  nothing is written outside the folder.
 - The line that refuses a band for its size, and that a band at both caps gets saved. test/caps.sh
   saves one of 50 cards by 10,000 rows, and slow/caps.sh does that under a limit too high to matter.
 - Writing the four files. Tests thread and turn the model's cards by chart.txt alone, and by
