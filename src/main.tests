@@ -472,6 +472,28 @@ test "a design may be linked from the output folder" with scenarios {
   })
 }
 
+test "a folder may end in /." with scenarios {
+  with_tool(() => {
+    write_file("band.txt", checks)
+    expect run_command("band.txt out/. --repeat 2")
+      == CommandResult { stdout: "2 cards, 6 rows: 0 wrong colors, 3 reversals, 1 rough slant.\n" }
+    expect not files_in("out").has(none)
+    expect run_command("band.txt ./. --arrange") == CommandResult {
+      stdout: """
+        2 cards, 3 rows: 0 wrong colors, 0 reversals, 0 rough slants.
+        As written: 0 wrong colors, 1 reversal, 0 rough slants.
+        Card 2: .#.# Z becomes ##.. Z
+
+        """,
+    }
+
+    expect not five_files_in(".").has(none)
+    write_file("belt/chart.txt", checks)
+    expect run_command("belt/chart.txt belt/.")
+      == refusal(2, "saving chart.txt would overwrite the design")
+  })
+}
+
 // These are all names for library/hearts.txt.
 const design_paths = [
   "library/hearts.txt",

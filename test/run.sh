@@ -66,6 +66,9 @@ for name in design designs/hearts; do
   cmp band/band.svg belt/band.svg
 done
 
+expect_exit 0 "$PROGRAM" design "$PWD/dotted/."
+diff -r band dotted
+
 # Only a run that arranges minds a link named arranged.txt, wherever that leads.
 for target in mine nowhere ../design; do
   rm -rf five
