@@ -518,6 +518,8 @@ const folder_paths = [
   (".", ""),
 ]
 
+const folder_endings = ["", "/", "/.", "/./", "//.", "/./."]
+
 fn make_many_links() {
   make_belt_with_links()
   link("linked.txt", "belt/design.txt")
@@ -537,14 +539,33 @@ fn changed_since(earlier: Map<Text, List<u8>>) -> Set<Text> {
 test "however the design and the folder are named, just the four files are saved" with scenarios {
   design = design_paths[each(0..design_paths.size)]
   (folder, place) = folder_paths[each(0..folder_paths.size)]
+  ending = folder_endings[each(0..folder_endings.size)]
   with_tool(() => {
     make_many_links()
     write_file("library/hearts.txt", "title Arrow\n{arrow}")
     plain = run_command("library/hearts.txt out")
     earlier = all_files()
-    expect run_command("{design} {folder}") == plain and plain.exit_code == 0
+    expect run_command("{design} {folder}{ending}") == plain and plain.exit_code == 0
     expect changed_since(earlier) == Set.of(file_names.map(name => "{place}{name}"))
     expect files_in("./{place}") == files_in("out")
+  })
+}
+
+test "however the folder is named, a design with a saved file's name is refused" with scenarios {
+  (folder, place) = folder_paths[each(0..folder_paths.size)]
+  ending = folder_endings[each(0..folder_endings.size)]
+  name = each("chart.txt", ".chart.txt.draft")
+  with_tool(() => {
+    make_many_links()
+    write_file("{place}{name}", arrow)
+    link("belt/mine", "/here/{place}{name}")
+    earlier = all_files()
+    for design in ["{place}{name}", "belt/mine"] {
+      expect run_command("{design} {folder}{ending}")
+        == refusal(2, "saving chart.txt would overwrite the design")
+    }
+
+    expect all_files() == earlier
   })
 }
 
@@ -557,6 +578,7 @@ test "a link in a saved file's place leads no write to the design, or out of the
   is_draft: Bool,
 ) with scenarios {
   (folder, place) = folder_paths[folder_at]
+  ending = sim.one_of(folder_endings)
   names = file_names.map(name => copy name) + ["arranged.txt"]
   name = names[Sim.below(names.size)]
   planted = if is_draft { "{place}.{name}.draft" } else { "{place}{name}" }
@@ -567,7 +589,7 @@ test "a link in a saved file's place leads no write to the design, or out of the
     write_file("{place}kept", "mine")
     link(planted, "/here/{target}")
     earlier = all_files()
-    ran = run_command("{design} {folder} --arrange")
+    ran = run_command("{design} {folder}{ending} --arrange")
     expect is_draft or ran.exit_code != 0
     expect changed_since(earlier)
       == Set.of(if ran.exit_code == 0 { names.map(saved => "{place}{saved}") } else { [] })
@@ -598,7 +620,8 @@ test "whatever fails, the folder never has files of two bands, and the next run 
 }
 
 test "two runs at once leave the files of one band" with scenarios {
-  with_tool(() => scenarios.check_concurrent("arrow out", "arrow out --repeat 2"))
+  folder = each("out", "out/.")
+  with_tool(() => scenarios.check_concurrent("arrow out", "arrow {folder} --repeat 2"))
 }
 
 test "a band can be saved on a disk that has no locks" with scenarios {
