@@ -125,7 +125,8 @@ fn save(outputs: [Output], folder: Path, design: Path) {
   claim never uses files except [
     io.is_same_file,
     io.make_folders,
-    io.lock,
+    io.Folder.open_to_edit,
+    io.Folder.lock,
     io.stage,
     io.remove,
     io.rename,
@@ -173,7 +174,7 @@ spec fn is_not_design(path: Path, design: Path) -> Bool {
 
 // Waits for any other run that's saving in this folder. Returns none on a disk that has no locks.
 fn lock_if_possible(folder: Path) -> io.Lock? {
-  io.lock("{folder}/") catch io.Error { reason: :unsupported, .. } { none }
+  io.Folder.open_to_edit(folder).lock() catch io.Error { reason: :unsupported, .. } { none }
 }
 
 fn write_drafts(outputs: [Output], folder: Path) {
