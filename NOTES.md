@@ -27,6 +27,7 @@
 - A band's repeats are planned together, so one repeat may be turned differently from the next.
 - A stitch asks for the slant of most of the diagonal outlines that pass its corners. Plain areas, straight edges, `?` cells and the band's edges make no such outline, and outlines run on across repeats.
 - A design is refused if two symbols have the same color, or a color is at all transparent.
+- A color is one word, and the rest of its line is the yarn's name. So `color # blue green` is blue yarn named green, with no warning.
 - A design has to be UTF-8, except in its comments. Otherwise it's refused as a file that can't be read, ahead of any mistake.
 - A card may be asked for a color that it doesn't carry. That's a compromise, and not a mistake in the design.
 - A card with no wrong colors or rough slants is in the list of compromises only if the limit cost it something, such as a reversal made just to unwind.
@@ -35,8 +36,8 @@
 - Arrangements whose plans tie go to the card as I wrote it, then to one whose plan turns forward in row 1, then to one with my S or Z, and then to the one whose symbols from A to D come first in ASCII order.
 - A `keep` line is a mistake if its list is empty, or has a number that's no card's, a range that runs backward or any other word. So is a second one. That's so without `--arrange` too, where a sound one changes nothing.
 - A range in a `keep` line has no blanks in it, and may be of one card, as in `3-3`. A card's number is only digits, and may have leading zeros.
-- `arranged.txt` is saved even if no card changed. It spells each color as I did, lists my kept cards in order with neighbors joined into ranges, and has no `keep` line if I kept none.
-- A run without `--arrange` leaves an earlier `arranged.txt` in the folder, even if that's of another band than the four new files.
+- `arranged.txt` is saved even if no card changed, and replaces one that I've edited. It spells each color as I did, lists my kept cards in order with neighbors joined into ranges, and has no `keep` line if I kept none.
+- A run without `--arrange` leaves an earlier `arranged.txt` in the folder, even if that's of another band than the four new files, and says nothing about it.
 - `arranged.txt` always has a `title` line, even if the title came from my file's name. Otherwise its sheets would be titled `arranged`, against rule 11.
 - Blanks are spaces and tabs. Those inside a title are kept, and `chart.svg` shows a tab as a space.
 - A title comes from the file name that I typed, even if that's a link. Only a `.txt` in small letters is dropped, and each byte that isn't UTF-8 becomes one `?`.

@@ -94,7 +94,8 @@ A fifth file, arranged.txt, is your design with the new threading and without it
 `title` line even if your title came from the file's name. Running it without `--arrange`, with the
 same limit and repeats, gives the same totals and four files. Such a run never touches arranged.txt,
 so one that's left in the folder may be of an earlier band. To arrange it again, save into another
-folder, since a design is never overwritten.
+folder, since a design is never overwritten. Copy arranged.txt before you edit it, because the next
+run with `--arrange` into its folder replaces it, edits and all.
 
 ## Exit codes and size
 It exits with 0 when the files are saved, even if there are compromises, with 1 for a mistake in the
@@ -119,7 +120,7 @@ The largest bands took about this much time and memory, with random motifs of th
 | 1 | 10,000 | 0.1 s, 35 MB | 1.5 s, 300 MB | 6 MB |
 | 50 | 10,000 | 2 s, 1 GB | 70 s, 1.2 GB | 250 MB |
 | 500 | 1,000 | 2 s, 1 GB | 10 s, 1 GB | 250 MB |
-| 500,000 | 1 | 9 s, 3 GB | 9 s, 3 GB | 1.3 GB |
+| 500,000 | 1 | 9 s, 3 GB | 9 s, 3 GB | 1.4 GB |
 
 With `--arrange`, they took:
 

@@ -1,5 +1,8 @@
 # Reviews
 
+Both bugs below have since been fixed, and the owner has answered every question. README.md and
+NOTES.md say what holds today.
+
 ## 2027-01-07, at d7679b0
 One small bug. I saw no wrong turn, total, picture or title, no lost design and no panic.
 
