@@ -23,8 +23,8 @@ Each card's plan has the fewest wrong colors that the limit allows. Ties go to f
 then to fewer *rough slants*, which are stitches that lean against a diagonal outline in the motif.
 If a card has many of those, try swapping its S for a Z, or let `--arrange` choose.
 
-Your design may be a symbolic link, or be in a linked folder, even inside the folder that you save in.
-If the name of a file to be saved is a link, the run is refused.
+Your design may be a symbolic link, or be in a linked folder, even inside the folder that you save
+in. If the name of a file to be saved is a link, the run is refused.
 
 In print, a chart.svg that's too wide shrinks to the paper's width and keeps its shape, so very wide
 charts print small. On screen it keeps its full size. A long chart runs over several pages, and may
@@ -186,8 +186,8 @@ Also only tested:
 - That the model of a card matches one whose threads are moved from corner to corner. Nobody has
   tried a chart on a real loom.
 - Reading the options and a design, its `keep` line included, and finding its mistakes. Generated
-  designs are run with and without comments, and have to give the same output and files. With another
-  line break in place of a line feed, they have to be read the same or refused.
+  designs are run with and without comments, and have to give the same output and files. With
+  another line break in place of a line feed, they have to be read the same or refused.
 - Finding the title, in its line or in the file's name, and how chart.svg shows it and is named by
   it. Generated designs are run with and without a title, and have to give the same output, band.svg
   and turns. The room for a title is tested against the widest characters of Liberation Sans and

@@ -81,8 +81,9 @@ def check_print(what, text, page_count):
         assert isclose(chart.bottom - chart.top, scale * height, rel_tol=0.002, abs_tol=1), what
         printed_height += min(chart.bottom, paper.bottom) - max(chart.top, paper.top)
 
-    assert isclose(printed_height, chart.bottom - chart.top, abs_tol=len(pages)), f"{what}: rows are cut off"
     assert len(pages) == page_count, f"{what}: {len(pages)} pages"
+    full_height = chart.bottom - chart.top
+    assert isclose(printed_height, full_height, abs_tol=len(pages)), f"{what}: rows are cut off"
 
 
 def check_screen(text):
