@@ -3,26 +3,15 @@ import file_details
 import sim
 import server/scenarios { CommandResult, main_host, read_file, run_command, write_file }
 import ./cards { Card, Turn, Wish }
+import ./command/fixtures {
+  arrow, checks, checks_threading, chevrons, commented_chevrons, four_colors, one_card, rings,
+  shifted_kept_chevrons,
+}
 import ./loom { arrange_by_hand, best_of_every_plan, plan_by_hand, score_by_hand, weave_by_hand }
 import ./readers {
   ChartPicture, KeyEntry, PicturedStitch, read_band_picture, read_chart_picture, read_text_chart,
 }
 import ./samples { Sample, SampleDye, SmallDesign, dye_of, random_sample, sample_of_size }
-
-const arrow = """
-  color . ivory
-  color # #8b1e2d madder red
-  A ##.
-  B #..
-  C #.#
-  D ###
-  threading SSZ
-  motif
-  #..
-  #.#
-  ###
-  ##.
-  """
 
 fn with_tool(scene: fn()) {
   scenarios.run(main, autostart: false, files: [("arrow", arrow)], scene)
@@ -118,23 +107,6 @@ test "a wrong command is refused" with scenarios {
   })
 }
 
-const commented_chevrons = """
-  // Chevrons
-  color . ivory // the ground
-  color # #a3302a madder red, lot 12//4\t// left over from a belt
-  A #..##..# // top, nearest me
-  B ##....## //
-  C .##..##. // one // two
-  D ..####..\t//no blank after it
-  threading SSSS ZZZZ // mirrored
-  motif // woven from the bottom up
-  ..####.. // last
-  .##..##.
-    // half way
-  ##....##
-  #..##..# // first
-  """
-
 test "a comment after a color isn't the yarn's name" with scenarios {
   with_tool(() => {
     write_file("band.txt", arrow.replace("ivory", "ivory // the ground"))
@@ -214,19 +186,6 @@ test "a // with no blank before it starts no comment" with scenarios {
   })
 }
 
-const checks_threading = """
-  color . ivory
-  color # #a3302a madder red
-  A #.
-  B .#
-  C #.
-  D .#
-  threading SZ
-
-  """
-
-const checks = checks_threading + "motif\n..\n#?\n.#\n"
-
 test "a line break in a comment is pointed out, and nothing is saved" with scenarios {
   (design, option, line) = each(
     (checks.replace("..\n#?\n.#\n", ".. // top\r#?\r.#\r"), "", 9),
@@ -252,49 +211,16 @@ test "a comment may end with a line break that hides nothing" with scenarios {
   })
 }
 
-const chevrons = """
-  color . ivory
-  color # #a3302a madder red
-  color o gold
-  color = navy
-  A #..##..#
-  B ##....##
-  C .##..##.
-  D ..####..
-  threading SSSSZZZZ
-  keep 7-8 1 8 // already warped
-  motif
-  #..##..#
-  ..####..
-  .##..##.
-  ##....##
-  """
-
 test "a keep line is checked in a plain run, and changes nothing there" with scenarios {
   with_tool(() => {
-    write_file("band.txt", chevrons.replace("7-8 1 8", "1 7-9"))
+    write_file("band.txt", shifted_kept_chevrons.replace("7-8 1 8", "1 7-9"))
     expect run_command("band.txt out") == refusal(1, "band.txt:10: there is no card 9")
-    write_file("kept/band", chevrons)
-    write_file("free/band", chevrons.replace("keep", "// keep"))
+    write_file("kept/band", shifted_kept_chevrons)
+    write_file("free/band", shifted_kept_chevrons.replace("keep", "// keep"))
     expect run_command("kept/band out") == run_command("free/band fresh")
     expect files_in("out") == files_in("fresh") and not files_in("out").has(none)
   })
 }
-
-const one_card = """
-  color . ivory
-  color # #a3302a madder red
-  A .
-  B #
-  C #
-  D .
-  threading S
-  motif
-  .
-  #
-  #
-  .
-  """
 
 fn too_large(advice: Str) -> CommandResult {
   refusal(2, "a band may have at most 10,000 rows and 500,000 stitches, so {advice}")
@@ -847,25 +773,6 @@ test "the files are right for a band of over 100 rows, with a twist of over 100"
   })
 }
 
-const four_colors = "color . ivory\ncolor # #a3302a madder red\ncolor o gold\ncolor = navy\n"
-
-const rings = four_colors + """
-  A =......=
-  B =oooooo=
-  C ========
-  D =######=
-  threading SSSSSSSZ
-  motif
-  =.o##o.=
-  =o#==#o=
-  =#=..=#=
-  ==.oo.==
-  ==.oo.==
-  =#=..=#=
-  =o#==#o=
-  =.o##o.=
-  """
-
 test "arranging prints both totals, and each card that changed" with scenarios {
   with_tool(() => {
     write_file("band.txt", rings)
@@ -887,7 +794,7 @@ test "arranging prints both totals, and each card that changed" with scenarios {
 
 test "kept cards aren't arranged" with scenarios {
   with_tool(() => {
-    write_file("band.txt", chevrons)
+    write_file("band.txt", shifted_kept_chevrons)
     expect run_command("band.txt out -a --repeat 4") == CommandResult {
       stdout: """
         8 cards, 16 rows: 24 wrong colors, 0 reversals, 0 rough slants.
@@ -1010,7 +917,7 @@ test "all that's printed and saved describes the best arrangement" (design: Smal
 test "arranged.txt has the title, the new threading, the kept cards and the motif once"
     with scenarios {
   with_tool(() => {
-    write_file("band.txt", "title Chevrons\n{chevrons}")
+    write_file("band.txt", "title Chevrons\n{shifted_kept_chevrons}")
     expect run_command("band.txt out -a --repeat 4").exit_code == 0
     expect saved("arranged.txt") == """
       title Chevrons
@@ -1097,7 +1004,7 @@ test "a plain run neither makes arranged.txt nor replaces it" with scenarios {
 
 test "a write-protected arranged.txt stops only a run that arranges" with scenarios {
   with_tool(() => {
-    write_file("band.txt", chevrons)
+    write_file("band.txt", shifted_kept_chevrons)
     expect run_command("arrow out -a").exit_code == 0
     earlier = five_files_in("out")
     main_host().edit_disk(disk => {
@@ -1151,30 +1058,14 @@ test "diamonds that start a row late lose all their wrong colors" with scenarios
   })
 }
 
-const plain_chevrons = """
-  color . ivory
-  color # #a3302a madder red
-  A #..##..#
-  B ##....##
-  C .##..##.
-  D ..####..
-  threading SSSSZZZZ
-  motif
-  ..####..
-  .##..##.
-  ##....##
-  #..##..#
-
-  """
-
 test "an empty, second or late title is pointed out, and nothing is saved" with scenarios {
   with_tool(() => {
-    write_file("band.txt", plain_chevrons.replace("A #", "title   // to be named\nA #"))
+    write_file("band.txt", chevrons.replace("A #", "title   // to be named\nA #"))
     expect run_command("band.txt out") == refusal(1, "band.txt:3: the title is empty")
     line = "title Chevrons\n"
-    write_file("band.txt", line + plain_chevrons.replace("motif", "{line}motif"))
+    write_file("band.txt", line + chevrons.replace("motif", "{line}motif"))
     expect run_command("band.txt out") == refusal(1, "band.txt:9: title is given twice")
-    write_file("band.txt", plain_chevrons + line)
+    write_file("band.txt", chevrons + line)
     expect run_command("band.txt out") == refusal(1, "band.txt:13: found 13 symbols for 8 cards")
     expect files_in("out").all(file => file is none)
   })
@@ -1199,7 +1090,7 @@ fn check_title(title: Str) {
 
 test "the sheets have the design's title" with scenarios {
   with_tool(() => {
-    write_file("band.txt", "title Chevrons for a belt\n{plain_chevrons}")
+    write_file("band.txt", "title Chevrons for a belt\n{chevrons}")
     expect run_command("band.txt out --repeat 3") == CommandResult {
       stdout: "8 cards, 12 rows: 0 wrong colors, 0 reversals, 0 rough slants.\n",
     }
@@ -1211,7 +1102,7 @@ test "the sheets have the design's title" with scenarios {
 test "the sheets show a title as it was written" with scenarios {
   line = "title\t Åse's <red> & white, lot 12//4  // for the fair"
   with_tool(() => {
-    write_file("band.txt", plain_chevrons.replace("motif", "{line}\nmotif"))
+    write_file("band.txt", chevrons.replace("motif", "{line}\nmotif"))
     expect run_command("band.txt out --repeat 3 --limit 4") == CommandResult {
       stdout: "8 cards, 12 rows: 0 wrong colors, 12 reversals, 32 rough slants.\n",
     }
@@ -1238,7 +1129,7 @@ test "the sheets of a design with no title line have its file's name" with scena
   )
 
   with_tool(() => {
-    write_file(path, plain_chevrons)
+    write_file(path, chevrons)
     expect run_command("'{path}' out --repeat 2")
       == CommandResult { stdout: "8 cards, 8 rows: 0 wrong colors, 0 reversals, 0 rough slants.\n" }
     check_title(title)
