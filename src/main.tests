@@ -21,6 +21,16 @@ fn refusal(exit_code: Int, message: Str) -> CommandResult {
   CommandResult { exit_code, stderr: "bands: {message}\n" }
 }
 
+fn saved(name: Str) -> Text { read_file("out/{name}") else panic("{name} wasn't saved") }
+
+const four_files: List<Text> = ["band.svg", "chart.svg", "chart.txt", "compromises.txt"]
+const five_files: List<Text> = four_files + ["arranged.txt"]
+
+// What the folder has of each of these files.
+fn files_in(folder: Str, names: [Text] = four_files) -> List<Text?> {
+  names.map(name => read_file("{folder}/{name}"))
+}
+
 test "the turning chart is saved" with scenarios {
   with_tool(() => {
     expect run_command("arrow out --limit 3").exit_code == 0
@@ -293,20 +303,18 @@ test "a mistake in the design comes before the band's size" with scenarios {
   })
 }
 
-const file_names = ["band.svg", "chart.svg", "chart.txt", "compromises.txt"]
-
 test "the design is never overwritten, and nothing is saved if it would be" with scenarios {
-  name = file_names[each(0..4)]
+  name = four_files[each(0..4)]
   with_tool(() => {
     write_file(name, arrow)
     expect run_command("{name} .") == refusal(2, "saving {name} would overwrite the design")
     expect read_file(name) == arrow
-    expect file_names.all(other => other == name or read_file(other) is none)
+    expect four_files.all(other => other == name or read_file(other) is none)
   })
 }
 
 test "a design that has a draft's name is left alone too" with scenarios {
-  name = file_names[each(0..4)]
+  name = four_files[each(0..4)]
   with_tool(() => {
     write_file(".{name}.draft", arrow)
     expect run_command(".{name}.draft .") == refusal(2, "saving {name} would overwrite the design")
@@ -323,7 +331,7 @@ test "a folder that can't be made is reported" with scenarios {
 }
 
 test "a file that can't be saved is reported, and no totals are printed" with scenarios {
-  name = file_names[each(0..4)]
+  name = four_files[each(0..4)]
   with_tool(() => {
     write_file("out/{name}/in the way", "")
     failed = run_command("arrow out")
@@ -336,15 +344,18 @@ test "a second run replaces all four files" with scenarios {
     expect run_command("arrow out --repeat 5").exit_code == 0
     expect run_command("arrow out --limit 3").exit_code == 0
     expect run_command("arrow fresh --limit 3").exit_code == 0
-    expect file_names.all(name => read_file("fresh/{name}") == saved(name))
+    expect four_files.all(name => read_file("fresh/{name}") == saved(name))
   })
 }
 
-// What the folder has of each of the four files.
-fn files_in(folder: Str) -> List<Text?> { file_names.map(name => read_file("{folder}/{name}")) }
-
 fn has_no_drafts(folder: Str) -> Bool {
-  file_names.all(name => read_file("{folder}/.{name}.draft") is none)
+  five_files.all(name => read_file("{folder}/.{name}.draft") is none)
+}
+
+fn write_protect(path: Path) {
+  main_host().edit_disk(disk => {
+    with Fs, Disk, FileInfo, FileControl = edit disk { file_details.chmod(path, 0o444) }
+  })
 }
 
 test "a run that finds no room for its chart leaves the earlier band as it was" with scenarios {
@@ -360,14 +371,11 @@ test "a run that finds no room for its chart leaves the earlier band as it was" 
 }
 
 test "a write-protected file is refused, and the earlier band stays as it was" with scenarios {
-  name = file_names[each(0..4)]
+  name = four_files[each(0..4)]
   with_tool(() => {
     expect run_command("arrow out").exit_code == 0
     earlier = files_in("out")
-    main_host().edit_disk(disk => {
-      with Fs, Disk, FileInfo, FileControl = edit disk { file_details.chmod("out/{name}", 0o444) }
-    })
-
+    write_protect("out/{name}")
     expect run_command("arrow out --repeat 5") == refusal(3, "out/{name}: access is denied")
     expect files_in("out") == earlier and has_no_drafts("out")
   })
@@ -413,7 +421,7 @@ test "a folder may end in /." with scenarios {
         """,
     }
 
-    expect not five_files_in(".").has(none)
+    expect not files_in(".", five_files).has(none)
     write_file("belt/chart.txt", checks)
     expect run_command("belt/chart.txt belt/.")
       == refusal(2, "saving chart.txt would overwrite the design")
@@ -472,7 +480,7 @@ test "however the design and the folder are named, just the four files are saved
     plain = run_command("library/hearts.txt out")
     earlier = all_files()
     expect run_command("{design} {folder}{ending}") == plain and plain.exit_code == 0
-    expect changed_since(earlier) == Set.of(file_names.map(name => "{place}{name}"))
+    expect changed_since(earlier) == Set.of(four_files.map(name => "{place}{name}"))
     expect files_in("./{place}") == files_in("out")
   })
 }
@@ -505,8 +513,7 @@ test "a link in a saved file's place leads no write to the design, or out of the
 ) with scenarios {
   (folder, place) = folder_paths[folder_at]
   ending = sim.one_of(folder_endings)
-  names = file_names.map(name => copy name) + ["arranged.txt"]
-  name = names[Sim.below(names.size)]
+  name = five_files[Sim.below(five_files.size)]
   planted = if is_draft { "{place}.{name}.draft" } else { "{place}{name}" }
   target = sim.one_of(["library/hearts.txt", "belt/design.txt", "belt/notes", "nowhere", "library"])
   design = if Sim.below(4) == 0 { copy planted } else { copy design_paths[design_at] }
@@ -518,7 +525,7 @@ test "a link in a saved file's place leads no write to the design, or out of the
     ran = run_command("{design} {folder}{ending} --arrange")
     expect is_draft or ran.exit_code != 0
     expect changed_since(earlier)
-      == Set.of(if ran.exit_code == 0 { names.map(saved => "{place}{saved}") } else { [] })
+      == Set.of(if ran.exit_code == 0 { five_files.map(file => "{place}{file}") } else { [] })
   })
 }
 
@@ -527,21 +534,33 @@ fn has_only(found: [Text?], band: [Text?]) -> Bool {
   List.filled_by(found.size, at => found[at] is none or found[at] == band[at]).all(fits => fits)
 }
 
+// Saves the arrow, and then another band over it, in a run that meets every kind of fault.
+fn check_faulty_run(design: Str, options: Str, earlier_options: Str, names: [Text]) {
+  text = read_file(design)
+  expect run_command("arrow out {earlier_options}").exit_code == 0
+  expect run_command("{design} fresh {options}").exit_code == 0
+  earlier = files_in("out", names)
+  later = files_in("fresh", names)
+
+  ran = simulate(() => run_command("{design} out {options}"))
+
+  found = files_in("out", names)
+  expect has_only(found, earlier) or has_only(found, later)
+  if ran.exit_code == 0 { expect found == later }
+  expect run_command("{design} out {options}").exit_code == 0
+  expect files_in("out", names) == later and has_no_drafts("out") and read_file(design) == text
+}
+
 test "whatever fails, the folder never has files of two bands, and the next run mends it"
     with scenarios {
+  with_tool(() => check_faulty_run("arrow", "--repeat 2", earlier_options: "", names: four_files))
+}
+
+test "whatever fails in arranging, all five files are of one band, and the next run mends them"
+    with scenarios {
   with_tool(() => {
-    expect run_command("arrow out").exit_code == 0
-    expect run_command("arrow fresh --repeat 2").exit_code == 0
-    earlier = files_in("out")
-    later = files_in("fresh")
-
-    ran = simulate(() => run_command("arrow out --repeat 2"))
-
-    found = files_in("out")
-    expect has_only(found, earlier) or has_only(found, later)
-    if ran.exit_code == 0 { expect found == later }
-    expect run_command("arrow out --repeat 2").exit_code == 0
-    expect files_in("out") == later and has_no_drafts("out") and read_file("arrow") == arrow
+    write_file("band.txt", one_card)
+    check_faulty_run("band.txt", "-a", earlier_options: "-a", names: five_files)
   })
 }
 
@@ -563,8 +582,6 @@ fn run_on(sample: Sample) -> CommandResult {
   expect ran.exit_code == 0
   ran
 }
-
-fn saved(name: Str) -> Text { read_file("out/{name}") else panic("{name} wasn't saved") }
 
 fn stitches_by_hand(card: Card, turns: [Turn]) -> List<PicturedStitch> {
   weave_by_hand(card, turns).map(woven => {
@@ -949,12 +966,12 @@ test "arranged.txt can be planned, but not arranged into its own folder" with sc
   with_tool(() => {
     write_file("band.txt", rings)
     expect run_command("band.txt out --arrange --repeat 3").exit_code == 0
-    earlier = five_files_in("out")
+    earlier = files_in("out", five_files)
     expect run_command("out/arranged.txt {each("again", "out")} --repeat 3")
       == CommandResult { stdout: totals }
     expect run_command("out/arranged.txt out --arrange")
       == refusal(2, "saving arranged.txt would overwrite the design")
-    expect five_files_in("out") == earlier
+    expect files_in("out", five_files) == earlier
   })
 }
 
@@ -971,16 +988,8 @@ test "arranged.txt gives the same totals and files, and can't be bettered" (seed
     expect files_in("plain") == files_in("out")
     expect run_command("out/arranged.txt twice -a {options}")
       == CommandResult { stdout: "{totals}No card was rearranged.\n" }
-    expect five_files_in("twice") == five_files_in("out")
+    expect files_in("twice", five_files) == files_in("out", five_files)
   })
-}
-
-fn five_files_in(folder: Str) -> List<Text?> {
-  files_in(folder) + [read_file("{folder}/arranged.txt")]
-}
-
-fn has_none_of_five_drafts(folder: Str) -> Bool {
-  has_no_drafts(folder) and read_file("{folder}/.arranged.txt.draft") is none
 }
 
 test "only a run that arranges minds a design named as arranged.txt or its draft" with scenarios {
@@ -1006,35 +1015,11 @@ test "a write-protected arranged.txt stops only a run that arranges" with scenar
   with_tool(() => {
     write_file("band.txt", shifted_kept_chevrons)
     expect run_command("arrow out -a").exit_code == 0
-    earlier = five_files_in("out")
-    main_host().edit_disk(disk => {
-      with Fs, Disk, FileInfo, FileControl = edit disk {
-        file_details.chmod("out/arranged.txt", 0o444)
-      }
-    })
-
+    earlier = files_in("out", five_files)
+    write_protect("out/arranged.txt")
     expect run_command("band.txt out -a") == refusal(3, "out/arranged.txt: access is denied")
-    expect five_files_in("out") == earlier and has_none_of_five_drafts("out")
+    expect files_in("out", five_files) == earlier and has_no_drafts("out")
     expect run_command("band.txt out").exit_code == 0
-  })
-}
-
-test "whatever fails in arranging, all five files are of one band, and the next run mends them"
-    with scenarios {
-  with_tool(() => {
-    write_file("band.txt", one_card)
-    expect run_command("arrow out -a").exit_code == 0
-    expect run_command("band.txt fresh -a").exit_code == 0
-    earlier = five_files_in("out")
-    later = five_files_in("fresh")
-
-    ran = simulate(() => run_command("band.txt out -a"))
-
-    found = five_files_in("out")
-    expect has_only(found, earlier) or has_only(found, later)
-    if ran.exit_code == 0 { expect found == later }
-    expect run_command("band.txt out -a").exit_code == 0
-    expect five_files_in("out") == later and has_none_of_five_drafts("out")
   })
 }
 
