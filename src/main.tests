@@ -1,33 +1,39 @@
 // These tests run the real main on a simulated machine.
-import file_details
 import sim
 import server/scenarios { CommandResult, main_host, read_file, run_command, write_file }
 import ./cards { Card, Turn, Wish }
-import ./command/fixtures {
-  arrow, checks, checks_threading, chevrons, commented_chevrons, four_colors, one_card, rings,
-  shifted_kept_chevrons,
-}
 import ./loom { arrange_by_hand, best_of_every_plan, plan_by_hand, score_by_hand, weave_by_hand }
 import ./readers {
   ChartPicture, KeyEntry, PicturedStitch, read_band_picture, read_chart_picture, read_text_chart,
 }
 import ./samples { Sample, SampleDye, SmallDesign, dye_of, random_sample, sample_of_size }
+import ./command/fixtures {
+  arrow, checks, checks_threading, chevrons, commented_chevrons, four_colors, one_card, rings,
+  shifted_kept_chevrons,
+}
 
-fn with_tool(scene: fn()) {
+pub fn with_tool(scene: fn()) {
   scenarios.run(main, autostart: false, files: [("arrow", arrow)], scene)
 }
 
-fn refusal(exit_code: Int, message: Str) -> CommandResult {
+pub fn refusal(exit_code: Int, message: Str) -> CommandResult {
   CommandResult { exit_code, stderr: "bands: {message}\n" }
 }
 
-fn saved(name: Str) -> Text { read_file("out/{name}") else panic("{name} wasn't saved") }
+pub fn run_on(sample: Sample) -> CommandResult {
+  write_file("design", sample.file())
+  ran = run_command("design out -l {sample.limit} -r {sample.repeats}")
+  expect ran.exit_code == 0
+  ran
+}
 
-const four_files: List<Text> = ["band.svg", "chart.svg", "chart.txt", "compromises.txt"]
-const five_files: List<Text> = four_files + ["arranged.txt"]
+pub fn saved(name: Str) -> Text { read_file("out/{name}") else panic("{name} wasn't saved") }
+
+pub const four_files: List<Text> = ["band.svg", "chart.svg", "chart.txt", "compromises.txt"]
+pub const five_files: List<Text> = four_files + ["arranged.txt"]
 
 // What the folder has of each of these files.
-fn files_in(folder: Str, names: [Text] = four_files) -> List<Text?> {
+pub fn files_in(folder: Str, names: [Text] = four_files) -> List<Text?> {
   names.map(name => read_file("{folder}/{name}"))
 }
 
@@ -301,286 +307,6 @@ test "a mistake in the design comes before the band's size" with scenarios {
     expect run_command("long out --repeat {each(1, 300_000)}")
       == refusal(1, "long:10013: no color has the symbol 'x'")
   })
-}
-
-test "the design is never overwritten, and nothing is saved if it would be" with scenarios {
-  name = four_files[each(0..4)]
-  with_tool(() => {
-    write_file(name, arrow)
-    expect run_command("{name} .") == refusal(2, "saving {name} would overwrite the design")
-    expect read_file(name) == arrow
-    expect four_files.all(other => other == name or read_file(other) is none)
-  })
-}
-
-test "a design that has a draft's name is left alone too" with scenarios {
-  name = four_files[each(0..4)]
-  with_tool(() => {
-    write_file(".{name}.draft", arrow)
-    expect run_command(".{name}.draft .") == refusal(2, "saving {name} would overwrite the design")
-    expect read_file(".{name}.draft") == arrow
-  })
-}
-
-test "a folder that can't be made is reported" with scenarios {
-  with_tool(() => {
-    failed = run_command("arrow arrow")
-    expect failed.exit_code == 3 and failed.stdout == ""
-    expect read_file("arrow") == arrow
-  })
-}
-
-test "a file that can't be saved is reported, and no totals are printed" with scenarios {
-  name = four_files[each(0..4)]
-  with_tool(() => {
-    write_file("out/{name}/in the way", "")
-    failed = run_command("arrow out")
-    expect failed.exit_code == 3 and failed.stdout == "" and failed.stderr.contains(name)
-  })
-}
-
-test "a second run replaces all four files" with scenarios {
-  with_tool(() => {
-    expect run_command("arrow out --repeat 5").exit_code == 0
-    expect run_command("arrow out --limit 3").exit_code == 0
-    expect run_command("arrow fresh --limit 3").exit_code == 0
-    expect four_files.all(name => read_file("fresh/{name}") == saved(name))
-  })
-}
-
-fn has_no_drafts(folder: Str) -> Bool {
-  five_files.all(name => read_file("{folder}/.{name}.draft") is none)
-}
-
-fn write_protect(path: Path) {
-  main_host().edit_disk(disk => {
-    with Fs, Disk, FileInfo, FileControl = edit disk { file_details.chmod(path, 0o444) }
-  })
-}
-
-test "a run that finds no room for its chart leaves the earlier band as it was" with scenarios {
-  with_tool(() => {
-    expect run_command("arrow out").exit_code == 0
-    earlier = files_in("out")
-
-    // That's enough for band.svg, but not for chart.svg.
-    main_host().edit_disk(disk => { disk.max_file_size = 10_000 })
-    expect run_command("arrow out --repeat 5").exit_code == 3
-    expect files_in("out") == earlier and has_no_drafts("out")
-  })
-}
-
-test "a write-protected file is refused, and the earlier band stays as it was" with scenarios {
-  name = four_files[each(0..4)]
-  with_tool(() => {
-    expect run_command("arrow out").exit_code == 0
-    earlier = files_in("out")
-    write_protect("out/{name}")
-    expect run_command("arrow out --repeat 5") == refusal(3, "out/{name}: access is denied")
-    expect files_in("out") == earlier and has_no_drafts("out")
-  })
-}
-
-fn link(at: Str, target: Str) {
-  main_host().edit_disk(disk => {
-    with Fs, Disk, FileInfo, FileControl = edit disk {
-      file_details.make_symlink(system.any_path(target), system.any_path(at))
-    }
-  })
-}
-
-fn make_belt_with_links() {
-  write_file("library/hearts.txt", arrow)
-  write_file("belt/notes", "mine")
-  link("belt/design.txt", "../library/hearts.txt")
-  link("belt/designs", "../library")
-}
-
-test "a design may be linked from the output folder" with scenarios {
-  (path, title) = each(("belt/design.txt", "design"), ("belt/designs/hearts.txt", "hearts"))
-  with_tool(() => {
-    make_belt_with_links()
-    expect run_command("{path} belt") == run_command("arrow out")
-    expect not files_in("belt").has(none)
-    expect read_file("belt/chart.txt") == saved("chart.txt").replace("arrow", title)
-  })
-}
-
-test "a folder may end in /." with scenarios {
-  with_tool(() => {
-    write_file("band.txt", checks)
-    expect run_command("band.txt out/. --repeat 2")
-      == CommandResult { stdout: "2 cards, 6 rows: 0 wrong colors, 3 reversals, 1 rough slant.\n" }
-    expect not files_in("out").has(none)
-    expect run_command("band.txt ./. --arrange") == CommandResult {
-      stdout: """
-        2 cards, 3 rows: 0 wrong colors, 0 reversals, 0 rough slants.
-        As written: 0 wrong colors, 1 reversal, 0 rough slants.
-        Card 2: .#.# Z becomes ##.. Z
-
-        """,
-    }
-
-    expect not files_in(".", five_files).has(none)
-    write_file("belt/chart.txt", checks)
-    expect run_command("belt/chart.txt belt/.")
-      == refusal(2, "saving chart.txt would overwrite the design")
-  })
-}
-
-// These are all names for library/hearts.txt.
-const design_paths = [
-  "library/hearts.txt",
-  "linked.txt",
-  "belt/design.txt",
-  "belt/twice.txt",
-  "belt/absolute.txt",
-  "belt/designs/hearts.txt",
-  "belt/designs/../library/hearts.txt",
-  "sash/./design.txt",
-  "/here/belt/design.txt",
-]
-
-// Each is a folder as it's typed, and how the paths of its files really begin.
-const folder_paths = [
-  ("belt", "belt/"),
-  ("sash", "belt/"),
-  ("/here/belt", "belt/"),
-  ("library/../belt", "belt/"),
-  ("belt/designs", "library/"),
-  ("belt/new/deep", "belt/new/deep/"),
-  (".", ""),
-]
-
-const folder_endings = ["", "/", "/.", "/./", "//.", "/./."]
-
-fn make_many_links() {
-  make_belt_with_links()
-  link("linked.txt", "belt/design.txt")
-  link("belt/twice.txt", "design.txt")
-  link("belt/absolute.txt", "/here/library/hearts.txt")
-  link("sash", "belt")
-}
-
-fn all_files() -> Map<Text, List<u8>> { main_host().edit_disk(disk => copy disk.files) }
-
-// The paths of the files that have been made, changed or removed, anywhere on the disk.
-fn changed_since(earlier: Map<Text, List<u8>>) -> Set<Text> {
-  now = all_files()
-  Set.of((earlier.keys() + now.keys()).filter(path => earlier.get(path) != now.get(path)))
-}
-
-test "however the design and the folder are named, just the four files are saved" with scenarios {
-  design = design_paths[each(0..design_paths.size)]
-  (folder, place) = folder_paths[each(0..folder_paths.size)]
-  ending = folder_endings[each(0..folder_endings.size)]
-  with_tool(() => {
-    make_many_links()
-    write_file("library/hearts.txt", "title Arrow\n{arrow}")
-    plain = run_command("library/hearts.txt out")
-    earlier = all_files()
-    expect run_command("{design} {folder}{ending}") == plain and plain.exit_code == 0
-    expect changed_since(earlier) == Set.of(four_files.map(name => "{place}{name}"))
-    expect files_in("./{place}") == files_in("out")
-  })
-}
-
-test "however the folder is named, a design with a saved file's name is refused" with scenarios {
-  (folder, place) = folder_paths[each(0..folder_paths.size)]
-  ending = folder_endings[each(0..folder_endings.size)]
-  name = each("chart.txt", ".chart.txt.draft")
-  with_tool(() => {
-    make_many_links()
-    write_file("{place}{name}", arrow)
-    link("belt/mine", "/here/{place}{name}")
-    earlier = all_files()
-    for design in ["{place}{name}", "belt/mine"] {
-      expect run_command("{design} {folder}{ending}")
-        == refusal(2, "saving chart.txt would overwrite the design")
-    }
-
-    expect all_files() == earlier
-  })
-}
-
-type DesignPick = Int where 0 <= it < design_paths.size
-type FolderPick = Int where 0 <= it < folder_paths.size
-
-test "a link in a saved file's place leads no write to the design, or out of the folder" (
-  design_at: DesignPick,
-  folder_at: FolderPick,
-  is_draft: Bool,
-) with scenarios {
-  (folder, place) = folder_paths[folder_at]
-  ending = sim.one_of(folder_endings)
-  name = five_files[Sim.below(five_files.size)]
-  planted = if is_draft { "{place}.{name}.draft" } else { "{place}{name}" }
-  target = sim.one_of(["library/hearts.txt", "belt/design.txt", "belt/notes", "nowhere", "library"])
-  design = if Sim.below(4) == 0 { copy planted } else { copy design_paths[design_at] }
-  with_tool(() => {
-    make_many_links()
-    write_file("{place}kept", "mine")
-    link(planted, "/here/{target}")
-    earlier = all_files()
-    ran = run_command("{design} {folder}{ending} --arrange")
-    expect is_draft or ran.exit_code != 0
-    expect changed_since(earlier)
-      == Set.of(if ran.exit_code == 0 { five_files.map(file => "{place}{file}") } else { [] })
-  })
-}
-
-// Some of the band's files may be missing, but there are none of any other band.
-fn has_only(found: [Text?], band: [Text?]) -> Bool {
-  List.filled_by(found.size, at => found[at] is none or found[at] == band[at]).all(fits => fits)
-}
-
-// Saves the arrow, and then another band over it, in a run that meets every kind of fault.
-fn check_faulty_run(design: Str, options: Str, earlier_options: Str, names: [Text]) {
-  text = read_file(design)
-  expect run_command("arrow out {earlier_options}").exit_code == 0
-  expect run_command("{design} fresh {options}").exit_code == 0
-  earlier = files_in("out", names)
-  later = files_in("fresh", names)
-
-  ran = simulate(() => run_command("{design} out {options}"))
-
-  found = files_in("out", names)
-  expect has_only(found, earlier) or has_only(found, later)
-  if ran.exit_code == 0 { expect found == later }
-  expect run_command("{design} out {options}").exit_code == 0
-  expect files_in("out", names) == later and has_no_drafts("out") and read_file(design) == text
-}
-
-test "whatever fails, the folder never has files of two bands, and the next run mends it"
-    with scenarios {
-  with_tool(() => check_faulty_run("arrow", "--repeat 2", earlier_options: "", names: four_files))
-}
-
-test "whatever fails in arranging, all five files are of one band, and the next run mends them"
-    with scenarios {
-  with_tool(() => {
-    write_file("band.txt", one_card)
-    check_faulty_run("band.txt", "-a", earlier_options: "-a", names: five_files)
-  })
-}
-
-test "two runs at once leave the files of one band" with scenarios {
-  folder = each("out", "out/.")
-  with_tool(() => scenarios.check_concurrent("arrow out", "arrow {folder} --repeat 2"))
-}
-
-test "a band can be saved on a disk that has no locks" with scenarios {
-  with_tool(() => {
-    main_host().edit_disk(disk => { disk.has_flock = false })
-    expect run_command("arrow out").exit_code == 0 and not files_in("out").has(none)
-  })
-}
-
-fn run_on(sample: Sample) -> CommandResult {
-  write_file("design", sample.file())
-  ran = run_command("design out -l {sample.limit} -r {sample.repeats}")
-  expect ran.exit_code == 0
-  ran
 }
 
 fn stitches_by_hand(card: Card, turns: [Turn]) -> List<PicturedStitch> {
@@ -989,44 +715,6 @@ test "arranged.txt gives the same totals and files, and can't be bettered" (seed
     expect run_command("out/arranged.txt twice -a {options}")
       == CommandResult { stdout: "{totals}No card was rearranged.\n" }
     expect files_in("twice", five_files) == files_in("out", five_files)
-  })
-}
-
-test "only a run that arranges minds a design named as arranged.txt or its draft" with scenarios {
-  name = each("arranged.txt", ".arranged.txt.draft")
-  with_tool(() => {
-    write_file("out/{name}", arrow)
-    expect run_command("out/{name} out -a")
-      == refusal(2, "saving arranged.txt would overwrite the design")
-    expect files_in("out").all(file => file is none)
-    expect run_command("out/{name} out").exit_code == 0 and saved(name) == arrow
-  })
-}
-
-test "a plain run neither makes arranged.txt nor replaces it" with scenarios {
-  with_tool(() => {
-    expect run_command("arrow out").exit_code == 0 and read_file("out/arranged.txt") is none
-    write_file("out/arranged.txt", "mine")
-    expect run_command("arrow out -r 2").exit_code == 0 and saved("arranged.txt") == "mine"
-  })
-}
-
-test "a write-protected arranged.txt stops only a run that arranges" with scenarios {
-  with_tool(() => {
-    write_file("band.txt", shifted_kept_chevrons)
-    expect run_command("arrow out -a").exit_code == 0
-    earlier = files_in("out", five_files)
-    write_protect("out/arranged.txt")
-    expect run_command("band.txt out -a") == refusal(3, "out/arranged.txt: access is denied")
-    expect files_in("out", five_files) == earlier and has_no_drafts("out")
-    expect run_command("band.txt out").exit_code == 0
-  })
-}
-
-test "two runs that arrange at once leave the files of one band" with scenarios {
-  with_tool(() => {
-    write_file("band.txt", one_card)
-    scenarios.check_concurrent("arrow out -a", "band.txt out -a")
   })
 }
 
