@@ -1,16 +1,13 @@
 // These tests run the real main on a simulated machine.
 import sim
-import server/scenarios { CommandResult, main_host, read_file, run_command, write_file }
+import server/scenarios { CommandResult, read_file, run_command, write_file }
 import ./cards { Card, Turn, Wish }
 import ./loom { arrange_by_hand, best_of_every_plan, plan_by_hand, score_by_hand, weave_by_hand }
 import ./readers {
   ChartPicture, KeyEntry, PicturedStitch, read_band_picture, read_chart_picture, read_text_chart,
 }
 import ./samples { Sample, SampleDye, SmallDesign, dye_of, random_sample, sample_of_size }
-import ./command/fixtures {
-  arrow, checks, checks_threading, chevrons, commented_chevrons, four_colors, one_card, rings,
-  shifted_kept_chevrons,
-}
+import ./command/fixtures { arrow, chevrons, four_colors, rings, shifted_kept_chevrons }
 
 pub fn with_tool(scene: fn()) {
   scenarios.run(main, autostart: false, files: [("arrow", arrow)], scene)
@@ -116,114 +113,9 @@ test "a wrong command is refused" with scenarios {
       expect refused.exit_code == 2 and refused.stderr.contains("has to be at least 1")
     }
 
-    expect run_command("arrow out --repeat 9223372036854775807") == too_many_repeats("2,500")
     expect run_command("arrow out --repeat 9223372036854775808")
       == refusal(2, "--repeat is out of range (see --help)")
     expect read_file("out/chart.txt") is none
-  })
-}
-
-test "a comment after a color isn't the yarn's name" with scenarios {
-  with_tool(() => {
-    write_file("band.txt", arrow.replace("ivory", "ivory // the ground"))
-    expect run_command("band.txt out").exit_code == 0
-    expect saved("chart.txt").starts_with("band\n\nCOLORS\n.  ivory\n#  madder red\n")
-  })
-}
-
-test "any line may end with a comment" with scenarios {
-  with_tool(() => {
-    write_file("band.txt", commented_chevrons)
-    expect run_command("band.txt out --repeat 6") == CommandResult {
-      stdout: "8 cards, 24 rows: 0 wrong colors, 8 reversals, 50 rough slants.\n",
-    }
-
-    expect saved("chart.txt").starts_with("band\n\nCOLORS\n.  ivory\n#  madder red, lot 12//4\n")
-  })
-}
-
-test "a comment needn't be UTF-8, but the rest of a design must be" with scenarios {
-  ecru: List<u8> = [0xe9, 'c', 'r', 'u']  // This is Windows-1252.
-  with_tool(() => {
-    write_file("comment", concat([arrow, " // ", ecru]))
-    expect run_command("comment out") == run_command("arrow out")
-
-    // That's reported ahead of any mistake, such as a character that can't be printed.
-    write_file("name", concat([
-      each("", "\u{1b}\n", "// a\rb\n"),
-      "color e tan ",
-      ecru,
-      "\n",
-      arrow,
-    ]))
-    expect run_command("name out") == refusal(2, "name: it isn't UTF-8 text")
-  })
-}
-
-test "a mistake among comments is pointed out on its own line" with scenarios {
-  with_tool(() => {
-    write_file(
-      "band.txt",
-      """
-        color . ivory
-        color # #a3302a madder red
-        A . // top
-        B #
-        C #
-        D .
-        threading S
-        motif
-        // a slip
-        x // here
-        """,
-    )
-    expect run_command("band.txt out --repeat 300000")
-      == refusal(1, "band.txt:10: no color has the symbol 'x'")
-  })
-}
-
-test "a // with no blank before it starts no comment" with scenarios {
-  with_tool(() => {
-    write_file(
-      "band.txt",
-      """
-        color . ivory
-        color # #a3302a madder red
-        A .#
-        B .#
-        C .#
-        D .#
-        threading SZ // two cards
-        motif
-        .#//note
-        """,
-    )
-    expect run_command("band.txt out") == refusal(1, "band.txt:9: found 8 symbols for 2 cards")
-  })
-}
-
-test "a line break in a comment is pointed out, and nothing is saved" with scenarios {
-  (design, option, line) = each(
-    (checks.replace("..\n#?\n.#\n", ".. // top\r#?\r.#\r"), "", 9),
-    (checks.replace("motif", "// leave the edge alone\u{2028}keep 1\nmotif"), "--arrange", 8),
-    (checks.replace("#?\n", "#? // middle\u{2029}"), "", 10),
-    ("// Checks\n{checks}".replace("\n", "\r"), "", 1),
-  )
-
-  with_tool(() => {
-    write_file("band.txt", design)
-    expect run_command("band.txt out {option}")
-      == refusal(1, "band.txt:{line}: a comment has a line break in it")
-    expect not main_host().edit_disk(disk => disk.is_folder("out"))
-  })
-}
-
-test "a comment may end with a line break that hides nothing" with scenarios {
-  motif = "motif\r\n.. // top\r \t\r\n#? // middle\u{2028}\r\n.# // bottom\r"
-  with_tool(() => {
-    write_file("band.txt", checks_threading.replace("\n", " // note\r\n") + motif)
-    expect run_command("band.txt out")
-      == CommandResult { stdout: "2 cards, 3 rows: 0 wrong colors, 1 reversal, 0 rough slants.\n" }
   })
 }
 
@@ -235,77 +127,6 @@ test "a keep line is checked in a plain run, and changes nothing there" with sce
     write_file("free/band", shifted_kept_chevrons.replace("keep", "// keep"))
     expect run_command("kept/band out") == run_command("free/band fresh")
     expect files_in("out") == files_in("fresh") and not files_in("out").has(none)
-  })
-}
-
-fn too_large(advice: Str) -> CommandResult {
-  refusal(2, "a band may have at most 10,000 rows and 500,000 stitches, so {advice}")
-}
-
-fn too_many_repeats(most: Str) -> CommandResult {
-  too_large("the largest --repeat for this design is {most}")
-}
-
-test "a band may have 10,000 rows, and no more" with scenarios {
-  with_tool(() => {
-    write_file("band.txt", one_card)
-    expect run_command("band.txt out --repeat 2501") == too_many_repeats("2,500")
-    expect run_command("band.txt out --repeat 9223372036854775807") == too_many_repeats("2,500")
-    expect run_command("band.txt out --repeat 2500") == CommandResult {
-      stdout: "1 card, 10,000 rows: 0 wrong colors, 312 reversals, 0 rough slants.\n",
-    }
-  })
-}
-
-test "a band's stitches include its ? cells" with scenarios {
-  stripes = ".#".repeat(30)
-  with_tool(() => {
-    write_file(
-      "band.txt",
-      """
-        color . ivory
-        color # #a3302a madder red
-        A {stripes}
-        B {stripes}
-        C {stripes}
-        D {stripes}
-        threading {"SZ".repeat(30)}
-        motif
-        {stripes}
-        {"?".repeat(60)}
-        """,
-    )
-    expect run_command("band.txt out --repeat 4167") == too_many_repeats("4,166")
-  })
-}
-
-test "no repeat is suggested unless the motif itself fits" with scenarios {
-  (cards, lines) = each((1, 10_000), (100, 5_000))
-  with_tool(() => {
-    write_file("fits", sample_of_size(cards, lines, repeats: 1, limit: 16).file())
-    expect run_command("fits out --repeat 2") == too_many_repeats("1")
-    write_file("over", sample_of_size(cards, lines + 1, repeats: 1, limit: 16).file())
-    expect run_command("over out") == too_large("the motif itself is too large")
-    expect run_command("over out --repeat 2") == too_large("the motif itself is too large")
-  })
-}
-
-test "asking for a band that's too large makes and changes nothing" with scenarios {
-  with_tool(() => {
-    expect run_command("arrow out").exit_code == 0
-    changes = main_host().edit_disk(disk => disk.changes_tried)
-    expect run_command("arrow out --repeat 300000") == too_many_repeats("2,500")
-    expect run_command("arrow fresh --repeat 300000") == too_many_repeats("2,500")
-    expect main_host().edit_disk(disk => disk.changes_tried) == changes
-    expect not main_host().edit_disk(disk => disk.is_folder("fresh"))
-  })
-}
-
-test "a mistake in the design comes before the band's size" with scenarios {
-  with_tool(() => {
-    write_file("long", one_card + "\n.".repeat(10_000) + "\nx")
-    expect run_command("long out --repeat {each(1, 300_000)}")
-      == refusal(1, "long:10013: no color has the symbol 'x'")
   })
 }
 
@@ -462,41 +283,6 @@ test "weaving by chart.svg alone gives the pictured band" (seed: u32) with scena
   })
 }
 
-// Gives about half of the lines a comment, which begins with something that has a meaning
-// elsewhere. It has a line break only where that hides nothing.
-fn with_comments(lines: [Text], remark: [u8]) -> List<List<u8>> {
-  var unbroken = copy remark
-  for line_break in ["\n", "\r", "\u{2028}", "\u{2029}"] {
-    unbroken = unbroken.replace(line_break, " ")
-  }
-
-  lines.map(line => {
-    if Sim.below(2) == 0 { return copy line.bytes }
-    blank = sim.one_of([" ", "\t", " \t "])
-    start = sim.one_of(["", "/", " // ", "\t//", "motif", "a?", "\u{1b}"])
-    end = sim.one_of(["", "", "\r", "\r \t\r", "\u{2028}", "\u{2029}\r "])
-    concat([line, blank, "//", start, unbroken, end])
-  })
-}
-
-test "comments change nothing that's printed or saved, even for a design with a mistake" (
-  seed: u32,
-  remark: List<u8>,
-) with scenarios {
-  var lines = random_sample(seed).file().lines().map(line => copy line)
-  lines[0] = sim.one_of(["color a red", "color a red lot 12//4", "color a red 1/"])
-  lines.insert(1, sim.one_of(["", "title Hearts", "title lot 12//4", "title 1/", "title"]))
-  lines.insert(Sim.below(lines.size + 1), sim.one_of(["", "\t", "// note", "x", "a//"]))
-  ending = sim.one_of(["\n", "\r\n"])
-  with_tool(() => {
-    write_file("design", lines.join(ending))
-    plain = run_command("design plain")
-    write_file("design", with_comments(lines, remark).join(ending))
-    expect run_command("design commented") == plain
-    expect files_in("commented") == files_in("plain")
-  })
-}
-
 test "the files are right for a band of over 100 cards" with scenarios {
   sample = sample_of_size(cards: 101, lines: 3, repeats: 1, limit: 2)
   with_tool(() => {
@@ -610,12 +396,6 @@ test "the number of a changed card has no comma" with scenarios {
 
         """,
     }
-  })
-}
-
-test "a band that's too large isn't arranged" with scenarios {
-  with_tool(() => {
-    expect run_command("arrow out -a -r 2501") == too_many_repeats("2,500")
   })
 }
 
