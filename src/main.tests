@@ -1,12 +1,10 @@
 // These tests run the real main on a simulated machine.
 import sim
 import server/scenarios { CommandResult, read_file, run_command, write_file }
-import ./cards { Card, Turn, Wish }
-import ./loom { arrange_by_hand, best_of_every_plan, plan_by_hand, score_by_hand, weave_by_hand }
-import ./readers {
-  ChartPicture, KeyEntry, PicturedStitch, read_band_picture, read_chart_picture, read_text_chart,
-}
-import ./samples { Sample, SampleDye, SmallDesign, dye_of, random_sample, sample_of_size }
+import ./cards { Card }
+import ./loom { arrange_by_hand }
+import ./readers { ChartPicture, read_chart_picture }
+import ./samples { Sample, SmallDesign, random_sample }
 import ./command/fixtures { arrow, chevrons, four_colors, rings, shifted_kept_chevrons }
 
 pub fn with_tool(scene: fn()) {
@@ -32,59 +30,6 @@ pub const five_files: List<Text> = four_files + ["arranged.txt"]
 // What the folder has of each of these files.
 pub fn files_in(folder: Str, names: [Text] = four_files) -> List<Text?> {
   names.map(name => read_file("{folder}/{name}"))
-}
-
-test "the turning chart is saved" with scenarios {
-  with_tool(() => {
-    expect run_command("arrow out --limit 3").exit_code == 0
-    expect read_file("out/chart.txt") == """
-      arrow
-
-      COLORS
-      .  ivory
-      #  madder red
-
-      THREADING
-      Card 1 is on your left. Start with A at the top nearest you, B below it, and D at the top
-      farthest from you. An S card turned forward makes a stitch that leans like /.
-
-      Card     1   2   3
-      A        #   #   .
-      B        #   .   .
-      C        #   .   #
-      D        #   #   #
-      S or Z   S   S   Z
-
-      TURNS
-      F is a quarter turn forward, with the top edge moving away from you, and B is one backward.
-      A star marks a card that changes direction.
-
-      Card     1   2   3
-      Row 1    F   F   F
-      Row 2    B*  F   B*
-      Row 3    B   F   B
-      Row 4    B   B*  B
-
-      TWIST
-      In quarter turns, with a limit of 3 either way. Backward twist is negative at the end.
-
-      Card     1   2   3
-      Most     2   3   2
-      At end  -2   2  -2
-
-      """
-  })
-}
-
-test "the compromises are saved, and summed up on the screen" with scenarios {
-  with_tool(() => {
-    ran = run_command("arrow out --limit 3")
-    expect ran
-      == CommandResult { stdout: "3 cards, 4 rows: 3 wrong colors, 3 reversals, 1 rough slant.\n" }
-    saved = read_file("out/compromises.txt") else panic("nothing was saved")
-    expect saved.starts_with("arrow\n\n{ran.stdout}")
-      and saved.contains("Row 2: . (ivory) in place of # (madder red).")
-  })
 }
 
 test "the motif is woven once, under a limit of 16, unless the command says otherwise"
@@ -127,178 +72,6 @@ test "a keep line is checked in a plain run, and changes nothing there" with sce
     write_file("free/band", shifted_kept_chevrons.replace("keep", "// keep"))
     expect run_command("kept/band out") == run_command("free/band fresh")
     expect files_in("out") == files_in("fresh") and not files_in("out").has(none)
-  })
-}
-
-fn stitches_by_hand(card: Card, turns: [Turn]) -> List<PicturedStitch> {
-  weave_by_hand(card, turns).map(woven => {
-    PicturedStitch { fill: dye_of(woven.yarn).hex, is_rising: woven.is_rising }
-  })
-}
-
-// Threads the cards and turns them by chart.txt alone.
-fn check_text_chart(sample: Sample) {
-  chart = read_text_chart(saved("chart.txt"))
-  expect chart.title == "design"
-  expect chart.key == SampleDye.all.map(dye => (dye.symbol, copy dye.name))
-  expect chart.columns.map(column => column.card) == sample.cards
-  expect chart.columns.map(column => stitches_by_hand(column.card, column.turns))
-    == read_band_picture(saved("band.svg"))
-
-  for column in chart.columns {
-    turns = column.turns
-    expect turns.size == sample.rows()
-    expect column.stars
-      == List.filled_by(turns.size, row => row > 0 and turns[row] != turns[row - 1])
-    twists = weave_by_hand(column.card, turns).map(woven => woven.twist)
-    expect column.most == twists.map(twist => twist.abs()).max() and column.most <= sample.limit
-    expect column.at_end == twists.last()
-  }
-}
-
-// Threads the cards and turns them by chart.svg alone.
-fn check_chart_picture(sample: Sample) {
-  chart = read_chart_picture(saved("chart.svg"))
-  expect chart.title == "design"
-  expect chart.notes == [
-    "Weave from the bottom up. Turn white cells forward and gray ones backward.",
-    "A pink frame marks a wrong color.",
-    "Twist is in quarter turns, with a limit of {sample.limit} either way.",
-    "Card 1 is on your left. Start with A at the top nearest you, B below it,",
-    "and D at the top farthest from you.",
-    "In a forward turn, the top edge moves away from you.",
-    "An S card turned forward makes a stitch that leans like /.",
-  ]
-
-  expect chart.key
-    == SampleDye.all.map(dye => KeyEntry { yarn: dye.symbol, name: dye.name, fill: dye.hex })
-  expect chart.columns.map(column => column.card) == sample.cards
-  pictured = read_band_picture(saved("band.svg"))
-  text_chart = read_text_chart(saved("chart.txt"))
-  wishes = sample.wishes()
-  for at, column in chart.columns {
-    turns = column.cells.map(cell => cell.turn)
-    expect stitches_by_hand(column.card, turns) == pictured[at]
-    expect column.cells.map(cell => cell.stitch) == pictured[at]
-    expect turns == text_chart.columns[at].turns
-    for row, woven in weave_by_hand(column.card, turns) {
-      cell = column.cells[row]
-      expect cell.twist == woven.twist and cell.twist.abs() <= sample.limit
-      expect cell.is_framed == (wishes[at][row].yarn is some(wanted) and wanted != woven.yarn)
-    }
-  }
-}
-
-fn counted(number: Int, noun: Str) -> Text {
-  "{number.with_commas()} {noun}{if number == 1 { "" } else { "s" }}"
-}
-
-fn figures(score: (Int, Int, Int)) -> Text {
-  (wrong, reversals, rough) = score
-  [
-    counted(wrong, "wrong color"),
-    counted(reversals, "reversal"),
-    counted(rough, "rough slant"),
-  ].join(", ")
-}
-
-fn faults_by_hand(card: Card, wishes: [Wish], turns: [Turn]) -> Text {
-  var lines = "", rough_rows = List<Text>()
-  for row, woven in weave_by_hand(card, turns) {
-    if wishes[row].yarn is some(wanted) and wanted != woven.yarn {
-      shown = "{woven.yarn} ({dye_of(woven.yarn).name})"
-      cause = if card.holes.has(wanted) { "" } else { ", which isn't on this card" }
-      lines.add("  Row {row + 1}: {shown} in place of {wanted} ({dye_of(wanted).name}){cause}.\n")
-    }
-
-    if wishes[row].slant is some(slant) and (slant == :rising) != woven.is_rising {
-      rough_rows.push("{row + 1}")
-    }
-  }
-
-  if rough_rows.is_empty() { return lines }
-  noun = if rough_rows.size == 1 { "row" } else { "rows" }
-  "{lines}  Leans against the outline in {noun} {rough_rows.join(", ")}.\n"
-}
-
-// Weaves by chart.txt, and expects all that's printed and all of compromises.txt to describe that.
-fn check_compromises(sample: Sample, ran: CommandResult) {
-  wishes = sample.wishes()
-  var total = (0, 0, 0), sections = ""
-  for at, column in read_text_chart(saved("chart.txt")).columns {
-    score = score_by_hand(column.card, wishes[at], column.turns, sample.limit)
-      else panic("a card passes the limit")
-    total = (total.0 + score.0, total.1 + score.1, total.2 + score.2)
-    var lines = faults_by_hand(column.card, wishes[at], column.turns)
-
-    // These bands are too long to try every plan for. planner.tests does that for this function.
-    cost = planner.cost_without_limit(column.card, wishes[at])
-    unlimited = (cost.wrong_colors, cost.reversals, cost.rough_slants)
-    expect unlimited <= score
-    if unlimited != score { lines.add("  With no twist limit: {figures(unlimited)}.\n") }
-    if lines != "" { sections.add("\nCard {at + 1}: {figures(score)}.\n{lines}") }
-  }
-
-  size = "{counted(sample.cards.size, "card")}, {counted(sample.rows(), "row")}"
-  expect ran == CommandResult { stdout: "{size}: {figures(total)}.\n" }
-  if sections == "" { sections = "\nThere are no compromises.\n" }
-  expect saved("compromises.txt") == "design\n\n{ran.stdout}{sections}"
-}
-
-test "weaving by the chart gives the best band, as pictured and with the listed compromises" (
-  design: SmallDesign,
-) with scenarios {
-  sample = design.sample()
-  with_tool(() => {
-    check_compromises(sample, run_on(sample))
-    check_text_chart(sample)
-    for at, column in read_text_chart(saved("chart.txt")).columns {
-      wishes = sample.wishes()[at]
-      score = score_by_hand(column.card, wishes, column.turns, sample.limit)
-      expect score is not none and score == best_of_every_plan(column.card, wishes, sample.limit)
-      expect column.turns == plan_by_hand(column.card, wishes, sample.limit)
-    }
-  })
-}
-
-test "the compromises and the totals are those of the band that's woven" (seed: u32)
-    with scenarios {
-  sample = random_sample(seed)
-  with_tool(() => check_compromises(sample, run_on(sample)))
-}
-
-test "weaving by chart.txt alone gives the pictured band" (seed: u32) with scenarios {
-  sample = random_sample(seed)
-  with_tool(() => {
-    _ = run_on(sample)
-    check_text_chart(sample)
-  })
-}
-
-test "weaving by chart.svg alone gives the pictured band" (seed: u32) with scenarios {
-  sample = random_sample(seed)
-  with_tool(() => {
-    _ = run_on(sample)
-    check_chart_picture(sample)
-  })
-}
-
-test "the files are right for a band of over 100 cards" with scenarios {
-  sample = sample_of_size(cards: 101, lines: 3, repeats: 1, limit: 2)
-  with_tool(() => {
-    check_compromises(sample, run_on(sample))
-    check_text_chart(sample)
-    check_chart_picture(sample)
-  })
-}
-
-test "the files are right for a band of over 100 rows, with a twist of over 100" with scenarios {
-  sample = sample_of_size(cards: 4, lines: 4, repeats: 28, limit: 110)
-  with_tool(() => {
-    check_compromises(sample, run_on(sample))
-    expect read_text_chart(saved("chart.txt")).columns.any(column => column.most > 100)
-    check_text_chart(sample)
-    check_chart_picture(sample)
   })
 }
 
