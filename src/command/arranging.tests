@@ -6,7 +6,7 @@ import ../loom { arrange_by_hand }
 import ../main { files_in, five_files, refusal, run_on, saved, with_tool }
 import ../planner
 import ../samples { SmallDesign, random_sample }
-import ./fixtures { four_colors, rings, shifted_kept_chevrons }
+import ./fixtures { four_colors, rings, shifted_kept_chevrons, steps }
 
 test "arranging prints both totals, and each card that changed" with scenarios {
   with_tool(() => {
@@ -39,6 +39,21 @@ test "kept cards aren't arranged" with scenarios {
         Card 4: #..# S becomes ..## S
         Card 5: #..# Z becomes ..## Z
         Card 6: ..## Z becomes .##. Z
+
+        """,
+    }
+  })
+}
+
+test "kept cards may be listed with leading zeros, a tab and a range of one" with scenarios {
+  threading = steps.cut_text("motif").0
+  with_tool(() => {
+    write_file("band.txt", "{threading}keep 03-3\t01\nmotif\n#..\n..#\n.##\n##?\n")
+    expect run_command("band.txt out --arrange") == CommandResult {
+      stdout: """
+        3 cards, 4 rows: 3 wrong colors, 0 reversals, 0 rough slants.
+        As written: 5 wrong colors, 0 reversals, 0 rough slants.
+        Card 2: .##. S becomes ##.. S
 
         """,
     }

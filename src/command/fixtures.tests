@@ -31,6 +31,22 @@ pub const one_card = """
   .
   """
 
+pub const steps = """
+  color . ivory
+  color # #a3302a madder red
+  A #..
+  B ##.
+  C .##
+  D ..#
+  threading SSZ
+  motif
+  ..#
+  .##
+  ##?
+  #..
+
+  """
+
 pub const checks_threading = """
   color . ivory
   color # #a3302a madder red

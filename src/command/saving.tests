@@ -3,7 +3,7 @@ import file_details
 import sim
 import server/scenarios { main_host, read_file, run_command, write_file }
 import ../main { files_in, five_files, four_files, refusal, saved, with_tool }
-import ./fixtures { arrow, one_card, shifted_kept_chevrons }
+import ./fixtures { arrow, one_card, shifted_kept_chevrons, steps }
 
 test "a second run replaces all four files" with scenarios {
   with_tool(() => {
@@ -38,6 +38,10 @@ test "a design that has a draft's name is left alone too" with scenarios {
     write_file(".{name}.draft", arrow)
     expect run_command(".{name}.draft .") == refusal(2, "saving {name} would overwrite the design")
     expect read_file(".{name}.draft") == arrow
+    write_file("out/.{name}.draft", steps)
+    expect run_command("out/.{name}.draft out")
+      == refusal(2, "saving {name} would overwrite the design")
+    expect saved(".{name}.draft") == steps
   })
 }
 
@@ -63,9 +67,11 @@ test "a folder that can't be made is reported" with scenarios {
 test "a file that can't be saved is reported, and no totals are printed" with scenarios {
   name = four_files[each(0..4)]
   with_tool(() => {
-    write_file("out/{name}/in the way", "")
-    failed = run_command("arrow out")
+    write_file("band.txt", steps)
+    write_file("out/{name}/notes", "mine\n")
+    failed = run_command("band.txt out")
     expect failed.exit_code == 3 and failed.stdout == "" and failed.stderr.contains(name)
+    expect saved("{name}/notes") == "mine\n"
   })
 }
 

@@ -4,7 +4,7 @@ import server/scenarios { CommandResult, read_file, run_command, write_file }
 import ../main { files_in, refusal, saved, with_tool }
 import ../readers { ChartPicture, read_chart_picture }
 import ../samples { random_sample }
-import ./fixtures { arrow, chevrons }
+import ./fixtures { arrow, chevrons, steps }
 
 fn check_title(title: Str) {
   expect saved("chart.txt").starts_with("{title}\n\nCOLORS\n")
@@ -77,6 +77,8 @@ test "an empty, second or late title is pointed out, and nothing is saved" with 
     expect run_command("band.txt out") == refusal(1, "band.txt:3: the title is empty")
     line = "title Chevrons\n"
     write_file("band.txt", line + chevrons.replace("motif", "{line}motif"))
+    expect run_command("band.txt out") == refusal(1, "band.txt:9: title is given twice")
+    write_file("band.txt", "title Steps\n" + steps.replace("motif", "title\nmotif"))
     expect run_command("band.txt out") == refusal(1, "band.txt:9: title is given twice")
     write_file("band.txt", chevrons + line)
     expect run_command("band.txt out") == refusal(1, "band.txt:13: found 13 symbols for 8 cards")
