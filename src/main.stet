@@ -12,6 +12,7 @@ import ./compromises
 import ./designs { Design }
 import ./planner { Limit }
 import ./rules { is_within_caps }
+import ./saving { Output, save }
 import ./text_chart
 
 // Nothing is saved until the design has been read without a mistake, and only `save` changes files.
@@ -83,11 +84,6 @@ fn check_size(design: Design, repeats: Repeats) {
   fail Failure { exit_code: bad_command, message: "a band may have at most {caps}, so {advice}" }
 }
 
-data Output { name: Text, contents: Text }
-
-fn Output.path_in(self, folder: Path) -> Path { "{folder}/{@name}" }
-fn Output.draft_in(self, folder: Path) -> Path { "{folder}/.{@name}.draft" }
-
 fn outputs_for(band: Band, title: Str) -> List<Output> {
   [
     Output { name: "band.svg", contents: band_picture.draw(band) },
@@ -110,89 +106,17 @@ fn arranged_outputs_for(band: Band, written: Design) -> List<Output> {
   outputs
 }
 
-// A picture beside another band's chart would mislead the weaver. So this writes a draft of each
-// file, then removes all the old files, and only then gives the drafts their names.
-fn save(outputs: [Output], folder: Path, design: Path) {
-  claim before io.stage(_, _, draft, _) { is_not_design(draft, design) }
-  claim before io.remove(path, _) { is_not_design(path, design) }
-  claim before io.rename(from, to, _) { is_not_design(from, design) and is_not_design(to, design) }
-
-  // A new file is never put beside an old one.
-  claim before io.rename(_, _, _) {
-    every output in outputs { io.remove(output.path_in(folder)) returned _ }
-  }
-
-  claim never uses files except [
-    io.is_same_file,
-    io.make_folders,
-    io.Folder.open_to_edit,
-    io.Folder.lock,
-    io.stage,
-    io.remove,
-    io.rename,
-    io.open_to_write,
-  ]
-
-  for at, output in outputs {
-    invariant every checked in outputs[..at] {
-      is_not_design(checked.path_in(folder), design)
-        and is_not_design(checked.draft_in(folder), design)
-    }
-
-    if io.is_same_file(design, output.path_in(folder))
-        or io.is_same_file(design, output.draft_in(folder)) {
-      fail Failure {
-        exit_code: bad_command,
-        message: "saving {output.name} would overwrite the design",
-      }
-    }
-  }
-
-  io.make_folders(folder)
-  _lock = lock_if_possible(folder)
-  write_drafts(outputs, folder) catch e {
-    // The first failure is the one to report, and the next run removes any draft that stays.
-    for output in outputs {
-      io.remove(output.draft_in(folder)) catch _ {}
-    }
-
-    fail e
-  }
-
-  for at, output in outputs {
-    invariant every removed in outputs[..at] { io.remove(removed.path_in(folder)) returned _ }
-
-    io.remove(output.path_in(folder))
-  }
-
-  for output in outputs { io.rename(output.draft_in(folder), output.path_in(folder)) }
-}
-
-spec fn is_not_design(path: Path, design: Path) -> Bool {
-  io.is_same_file(design, path) returned false
-}
-
-// Waits for any other run that's saving in this folder. Returns none on a disk that has no locks.
-fn lock_if_possible(folder: Path) -> io.Lock? {
-  io.Folder.open_to_edit(folder).lock() catch io.Error { reason: :unsupported, .. } { none }
-}
-
-fn write_drafts(outputs: [Output], folder: Path) {
-  for output in outputs {
-    io.remove(output.draft_in(folder))  // An interrupted run may have left one.
-    io.stage(output.path_in(folder), output.contents, at: output.draft_in(folder))
-    check_writable(output.path_in(folder))
-  }
-}
-
-// Removing a file would get around its write protection.
-fn check_writable(path: Path) {
-  _ = io.open_to_write(path, create: false) catch io.Error { reason: :missing, .. } {}
-}
-
 fn save_and_report(outputs: [Output], report: Str, options: Options) {
-  save(outputs, options.folder.path(), options.design.path()) catch io.Error(e) {
-    fail Failure { exit_code: not_saved, message: e.unquoted() }
+  save(outputs, options.folder.path(), options.design.path()) catch e {
+    fail match e {
+      saving.WouldOverwriteDesign(output) => {
+        Failure {
+          exit_code: bad_command,
+          message: "saving {output.name} would overwrite the design",
+        }
+      }
+      io.Error(reason) => Failure { exit_code: not_saved, message: reason.unquoted() }
+    }
   }
 
   Console.print(report)
