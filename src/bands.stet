@@ -86,6 +86,16 @@ pub fn Band.dye(self, yarn: Yarn) -> read Dye {
   @dyes.get(yarn) else panic("every yarn of a design has a color")
 }
 
+pub fn Band.cost(self) -> Cost {
+  claim result.wrong_colors == @cords.sum(cord => cord.score().wrong_colors)
+  claim result.reversals == @cords.sum(cord => cord.score().reversals)
+  claim result.rough_slants == @cords.sum(cord => cord.score().rough_slants)
+
+  var total = Cost {}
+  for cord in @cords { total = total.plus(cord.cost()) }
+  total
+}
+
 pub const max_rows = 10_000
 pub const max_stitches = 500_000
 

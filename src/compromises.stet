@@ -2,18 +2,14 @@
 import ./bands { Band, Cord }
 import ./cards { Yarn }
 import ./planner { Cost, scored }
-import ./rules { Score, is_best_without_limit, score_of }
+import ./rules { is_best_without_limit, score_of }
 
 // Rows count from 0 here, and from 1 in what's written.
 data CardCompromises {
   wrong_rows: List<Int>,
   rough_rows: List<Int>,
-  reversals: Int,
+  cost: Cost,
   without_limit: Cost,
-}
-
-fn CardCompromises.cost(self) -> Cost {
-  Cost { wrong_colors: @wrong_rows.size, reversals: @reversals, rough_slants: @rough_rows.size }
 }
 
 fn find_in(cord: Cord) -> CardCompromises {
@@ -28,14 +24,18 @@ fn find_in(cord: Cord) -> CardCompromises {
   }
 
   // The figures that are reported are the ones that the plan was ranked by.
-  claim scored(result.cost()) == cord.score()
+  claim scored(result.cost) == cord.score()
   claim is_best_without_limit(scored(result.without_limit), cord.card, cord.wishes)
 
-  var wrong_rows = List<Int>(), rough_rows = List<Int>(), reversals = 0
+  // Just as many rows are listed as those figures say.
+  claim result.wrong_rows.size == result.cost.wrong_colors
+  claim result.rough_rows.size == result.cost.rough_slants
+
+  var wrong_rows = List<Int>(), rough_rows = List<Int>()
   for row in 0..cord.stitches.size {
-    // What's been found so far is the score of the rows so far.
-    invariant Score { wrong_colors: wrong_rows.size, reversals, rough_slants: rough_rows.size }
-      == score_of(cord.card, cord.wishes, cord.turns, row)
+    // What's been listed so far agrees with the score of the rows so far.
+    invariant wrong_rows.size == score_of(cord.card, cord.wishes, cord.turns, row).wrong_colors
+    invariant rough_rows.size == score_of(cord.card, cord.wishes, cord.turns, row).rough_slants
 
     // The prover can do without this, but only by a long search.
     invariant every at in 0..cord.stitches.size {
@@ -49,21 +49,10 @@ fn find_in(cord: Cord) -> CardCompromises {
 
     if cord.has_wrong_color(row) { wrong_rows.push(row) }
     if cord.has_rough_slant(row) { rough_rows.push(row) }
-    if cord.is_reversal(row) { reversals += 1 }
   }
 
   without_limit = planner.cost_without_limit(cord.card, cord.wishes)
-  CardCompromises { wrong_rows, rough_rows, reversals, without_limit }
-}
-
-fn total_cost(band: Band) -> Cost {
-  claim result.wrong_colors == band.cords.sum(cord => cord.score().wrong_colors)
-  claim result.reversals == band.cords.sum(cord => cord.score().reversals)
-  claim result.rough_slants == band.cords.sum(cord => cord.score().rough_slants)
-
-  var total = Cost {}
-  for cord in band.cords { total = total.plus(find_in(cord).cost()) }
-  total
+  CardCompromises { wrong_rows, rough_rows, cost: cord.cost(), without_limit }
 }
 
 fn describe_cost(cost: Cost) -> Text {
@@ -93,14 +82,14 @@ fn CardCompromises.lines(self, band: Band, cord: Cord) -> List<Text> {
     )
   }
 
-  if @cost() != @without_limit {
+  if @cost != @without_limit {
     lines.push("With no twist limit: {describe_cost(@without_limit)}.")
   }
 
   lines
 }
 
-pub fn totals(band: Band) -> Text { describe_cost(total_cost(band)) }
+pub fn totals(band: Band) -> Text { describe_cost(band.cost()) }
 
 pub fn summary(band: Band) -> Text {
   size = "{band.cords.size.with_noun("card", "cards")}, {band.rows.with_noun("row", "rows")}"
@@ -115,7 +104,7 @@ pub fn write(band: Band, title: Str) -> Text {
     found = find_in(cord)
     lines = found.lines(band, cord)
     if lines.is_empty() { continue }
-    sections.add("\nCard {at + 1}: {describe_cost(found.cost())}.\n")
+    sections.add("\nCard {at + 1}: {describe_cost(found.cost)}.\n")
     for line in lines { sections.add("  {line}\n") }
   }
 
