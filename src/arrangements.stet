@@ -3,7 +3,6 @@ part proofs/arrangements
 
 import ./bands { Band, Cord }
 import ./cards { Card, Turn, Yarn }
-import ./compromises
 import ./planner { Cost, scored }
 import ./rules {
   Outcome, beats_card, has_same_threads, is_best_arrangement, is_no_worse, outcome_of,
@@ -147,21 +146,4 @@ pub fn arrange(written: Band, is_kept: [Bool]) -> Band {
   })
 
   Band { dyes: written.dyes, cords, rows: written.rows, limit: written.limit }
-}
-
-fn describe_card(card: Card) -> Text {
-  [a, b, c, d] = card.holes
-  "{a}{b}{c}{d} {card.threading.letter}"
-}
-
-pub fn describe_changes(written: Band, arranged: Band) -> Text {
-  var changes = ""
-  for at, cord in arranged.cords {
-    before = written.cords[at].card
-    if cord.card == before { continue }
-    changes.add("\nCard {at + 1}: {describe_card(before)} becomes {describe_card(cord.card)}")
-  }
-
-  if changes.is_empty() { return "No card was rearranged." }
-  "As written: {compromises.totals(written)}.{changes}"
 }

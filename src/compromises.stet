@@ -2,6 +2,7 @@
 import ./bands { Band, Cord }
 import ./cards { Yarn }
 import ./planner { Cost, scored }
+import ./reports { describe_cost, summary }
 import ./rules { is_best_without_limit, score_of }
 
 // Rows count from 0 here, and from 1 in what's written.
@@ -55,14 +56,6 @@ fn find_in(cord: Cord) -> CardCompromises {
   CardCompromises { wrong_rows, rough_rows, cost: cord.cost(), without_limit }
 }
 
-fn describe_cost(cost: Cost) -> Text {
-  [
-    cost.wrong_colors.with_noun("wrong color", "wrong colors"),
-    cost.reversals.with_noun("reversal", "reversals"),
-    cost.rough_slants.with_noun("rough slant", "rough slants"),
-  ].join(", ")
-}
-
 fn describe_yarn(band: Band, yarn: Yarn) -> Text { "{yarn} ({band.dye(yarn).name})" }
 
 fn describe_wrong_color(band: Band, cord: Cord, row: Int) -> Text {
@@ -87,13 +80,6 @@ fn CardCompromises.lines(self, band: Band, cord: Cord) -> List<Text> {
   }
 
   lines
-}
-
-pub fn totals(band: Band) -> Text { describe_cost(band.cost()) }
-
-pub fn summary(band: Band) -> Text {
-  size = "{band.cords.size.with_noun("card", "cards")}, {band.rows.with_noun("row", "rows")}"
-  "{size}: {totals(band)}."
 }
 
 pub fn write(band: Band, title: Str) -> Text {

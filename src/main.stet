@@ -11,6 +11,7 @@ import ./chart_picture
 import ./compromises
 import ./designs { Design }
 import ./planner { Limit }
+import ./reports
 import ./rules { is_within_caps }
 import ./saving { Output, save }
 import ./text_chart
@@ -93,16 +94,16 @@ fn outputs_for(band: Band, title: Str) -> List<Output> {
   ]
 }
 
-fn arranged_outputs_for(band: Band, written: Design) -> List<Output> {
-  claim before designs.write(design) {
-    identical(design, Design { ..written, cards: design.cards })
-      and design.cards.size == band.cords.size
-      and every at, cord in band.cords { design.cards[at] == cord.card }
+fn arranged_outputs_for(arranged: Band, design: Design) -> List<Output> {
+  claim before designs.write(saved) {
+    identical(saved, Design { ..design, cards: saved.cards })
+      and saved.cards.size == arranged.cords.size
+      and every at, cord in arranged.cords { saved.cards[at] == cord.card }
   }
 
-  arranged = Design { ..written, cards: band.cords.map(cord => cord.card) }
-  var outputs = outputs_for(band, written.title)
-  outputs.push(Output { name: "arranged.txt", contents: designs.write(arranged) })
+  rethreaded = Design { ..design, cards: arranged.cords.map(cord => cord.card) }
+  var outputs = outputs_for(arranged, design.title)
+  outputs.push(Output { name: "arranged.txt", contents: designs.write(rethreaded) })
   outputs
 }
 
@@ -171,11 +172,11 @@ fn run(options: Options) {
   check_size(design, options.repeat)
   written = bands.plan(design, design.motif.size * options.repeat, options.limit)
   if options.arrange {
-    band = arrangements.arrange(written, design.is_kept)
-    report = "{compromises.summary(band)}\n{arrangements.describe_changes(written, band)}"
-    save_and_report(arranged_outputs_for(band, design), report, options)
+    arranged = arrangements.arrange(written, design.is_kept)
+    report = reports.summary_with_changes(written, arranged)
+    save_and_report(arranged_outputs_for(arranged, design), report, options)
   } else {
-    save_and_report(outputs_for(written, design.title), compromises.summary(written), options)
+    save_and_report(outputs_for(written, design.title), reports.summary(written), options)
   }
 }
 
