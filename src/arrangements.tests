@@ -61,7 +61,7 @@ test "the card is the one chosen by trying every plan of every arrangement" (
 test "each card of a band is kept, or is the best of its arrangements" (seed: u32) {
   sample = random_sample(seed)
   is_kept = sample.cards.map(_ => Sim.below(4) == 0)
-  written = bands.plan(designs.parse(sample.file()), sample.rows(), sample.limit)
+  written = bands.plan(designs.parsed(sample.file()), sample.rows(), sample.limit)
   band = arrange(written, is_kept)
   for at, wishes in sample.wishes() {
     var card = sample.cards[at]

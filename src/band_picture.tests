@@ -1,7 +1,7 @@
 import ./designs
 
 fn picture_of(threading: Str, motif: Str) -> Text {
-  design = designs.parse("""
+  design = designs.parsed("""
     color r red
     color k black
     A r

@@ -2,7 +2,7 @@ import ./designs
 
 // This card turns forward three times, and then the limit sends it back, to a wrong color.
 fn sample() -> Text {
-  design = designs.parse("""
+  design = designs.parsed("""
     color r red <script> & co
     color k black
     color b blue
@@ -45,7 +45,7 @@ expect twist_color(-4, 8) == "hsl(208,80%,81%)"
 test "a yarn's name can't add markup" { expect sample().contains("&lt;script&gt; &amp; co") }
 
 fn chart_of(design: Str, title: Str = "Sampler") -> Text {
-  draw(bands.plan(designs.parse(design), 1, 4), title)
+  draw(bands.plan(designs.parsed(design), 1, 4), title)
 }
 
 test "yarns that look alike can be told apart in the threading" {

@@ -2,7 +2,7 @@ import ./designs
 
 // Plans one card, whose holes and motif are given from first to last.
 fn listed(holes: Str, motif: Str, limit: Int) -> Text {
-  design = designs.parse("""
+  design = designs.parsed("""
     color r red
     color g green
     color b blue
@@ -69,7 +69,7 @@ test "a reversal that's only made to unwind" {
 }
 
 test "a card that's threaded against the outline" {
-  design = designs.parse("""
+  design = designs.parsed("""
     color r red
     color k black
     A rk

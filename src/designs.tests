@@ -18,8 +18,11 @@ const sample = """
   . #
   """
 
+// For the tests in which the file's name doesn't matter.
+pub fn parsed(file: [u8]) -> Design { parse(file, "design.txt") }
+
 test "a design is read" {
-  design = parse(sample)
+  design = parsed(sample)
   expect design.cards == [card_of("S#..#"), card_of("Z..##")]
   expect design.motif == [[some('#'), none], [some('.'), some('#')]]
   expect design.dyes.get('#')
@@ -29,17 +32,17 @@ test "a design is read" {
 }
 
 test "a file from a Windows editor reads the same" {
-  expect parse("\u{feff}" + sample.replace("\n", "\r\n").replace(" .", "\t.")) == parse(sample)
+  expect parsed("\u{feff}" + sample.replace("\n", "\r\n").replace(" .", "\t.")) == parsed(sample)
 }
 
 test "a yarn's name keeps every slash that starts no comment" {
   name = "{each("lot 12", "lot /4", "é\u{a0}")}{each("/", "//", "///", " /", "/ /")}{each("", "4", " 4")}"
-  expect parse(sample.replace("madder red", name)).dyes.get('#')?.name == name
+  expect parsed(sample.replace("madder red", name)).dyes.get('#')?.name == name
 }
 
 test "a line that's only a comment is skipped, whatever blanks or marks come before it" {
   start = each("", " ", "\t", "\r", "\u{c}", "\u{feff}", "\u{feff}\u{feff}")
-  expect parse(start + sample) == parse(sample)
+  expect parsed(start + sample) == parsed(sample)
 }
 
 test "a design is read as an editor shows it, or else refused" (seed: u32) {
@@ -51,10 +54,10 @@ test "a design is read as an editor shows it, or else refused" (seed: u32) {
 
   // An editor ends a line at any of these, as it does at a line feed.
   line_break = sim.one_of(["\r", "\u{2028}", "\u{2029}"])
-  shown = parse(lines.join("\n"))
+  shown = parsed(lines.join("\n"))
   for at in 1..lines.size {
     pasted = "{lines[..at].join("\n")}{line_break}{lines[at..].join("\n")}"
-    design = parse(pasted) catch Mistake(_) { continue }
+    design = parsed(pasted) catch Mistake(_) { continue }
     expect design == shown
   }
 }
@@ -86,16 +89,19 @@ test "a comment is a mistake just when it hides something after a line break" (
     lines[at].add(" //{comment.map(piece => piece.text).join("")}")
     file = lines.join("\n")
     if is_mistake {
-      expect parse(file) fails Mistake { line: at + 1, message: "a comment has a line break in it" }
+      expect parsed(file) fails Mistake {
+        line: at + 1,
+        message: "a comment has a line break in it",
+      }
     } else {
-      expect parse(file) == parse(sample)
+      expect parsed(file) == parsed(sample)
     }
   }
 }
 
 // Returns the complaint about the sample once it has been edited.
 fn complaint(before: Str, after: Str) -> Text {
-  _ = parse(sample.replace(before, after)) catch Mistake(mistake) {
+  _ = parsed(sample.replace(before, after)) catch Mistake(mistake) {
     return "{mistake.line else 0}: {mistake.message}"
   }
 
@@ -144,11 +150,11 @@ test "any other word among the cards to keep is a mistake" {
     == "10: expected a card's number or a range such as 1-4, not '{word}'"
 }
 
-test "no card is kept unless the design says so" { expect parse(sample).is_kept == [false, false] }
+test "no card is kept unless the design says so" { expect parsed(sample).is_kept == [false, false] }
 
 test "a keep line may come anywhere before the motif, but not in it" {
   place = each("// Two", "color #", "A #", "threading", "motif")
-  expect parse(sample.replace(place, "keep\t02 // warped\n{place}")).is_kept == [false, true]
+  expect parsed(sample.replace(place, "keep\t02 // warped\n{place}")).is_kept == [false, true]
   expect complaint("#?", "keep 2") == "12: found 5 symbols for 2 cards"
 }
 
@@ -161,27 +167,27 @@ test "the kept cards are those in any range, whatever the order or overlap" (
   ranges = (others + [first]).map(((a, b)) => (min(a, b), max(a, b)))
   words = ranges.map(((a, b)) => if a == b and Sim.below(2) == 0 { "{a}" } else { "{a}-{b}" })
   file = sample_of_size(cards: 12, lines: 1, repeats: 1, limit: 1).file()
-  expect parse("keep {words.join(" ")}\n{file}").is_kept
+  expect parsed("keep {words.join(" ")}\n{file}").is_kept
     == List.filled_by(12, at => ranges.any(((a, b)) => a <= at + 1 <= b))
 }
 
 test "a title line may come anywhere before the motif, but not in it" {
   place = each("// Two", "color #", "A #", "threading", "motif")
-  expect parse(sample.replace(place, "title Hearts for a belt\n{place}"))
-    == Design { ..parse(sample), title: "Hearts for a belt" }
+  expect parsed(sample.replace(place, "title Hearts for a belt\n{place}"))
+    == Design { ..parsed(sample), title: "Hearts for a belt" }
   expect complaint("#?", "title Hearts") == "12: found 11 symbols for 2 cards"
 }
 
 test "a title is the rest of its line, without a comment or the blanks at its ends" {
   title = each("motif", "title", "Åse's <red> & white, lot 12//4", "a  b\tc", "/", "?", "\u{a0}")
   line = "title{each(" ", "\t ")}{title}{each("", " \t", "\r", "  // for the fair", "\t//")}"
-  expect parse("{line}\n{sample}").title == title
+  expect parsed("{line}\n{sample}").title == title
 }
 
 test "a title may hold just what a yarn's name may" (text: Text) {
   words = "a{text.replace("\n", "")}"
-  name = parse(sample.replace("madder red", words)).dyes.get('#')?.name catch _ { none }
-  title: Text? = parse("title {words}\n{sample}").title catch _ { none }
+  name = parsed(sample.replace("madder red", words)).dyes.get('#')?.name catch _ { none }
+  title: Text? = parsed("title {words}\n{sample}").title catch _ { none }
   expect title == name
 }
 
@@ -222,14 +228,14 @@ test "mistakes in the motif" {
 test "a damaged design is refused, or is still whole" (position: u16, inserted: Text, cut: u8) {
   at = Int(position) % sample.size
   text = "{sample[..at]}{inserted}{sample[min(at + cut % 4, sample.size)..]}"
-  design = parse(text) catch _ { return }
+  design = parsed(text) catch _ { return }
   expect design.motif.size > 0 and design.motif.all(line => line.size == design.cards.size)
   expect design.cards.all(card => card.holes.all(yarn => design.dyes.has(yarn)))
 }
 
 test "a design is read as it was written" (seed: u32) {
   written = random_sample(seed)
-  design = parse(written.file())
+  design = parsed(written.file())
   expect design.cards == written.cards and design.motif == written.motif.reversed()
 }
 
@@ -251,12 +257,12 @@ test "a slip in any hole's line or motif line is pointed out on that line" (seed
       :missing_symbol => "{line[..place]}{line[place + 1..]}"
     }
 
-    expect parse(damaged.join("\n")) fails Mistake { line: at + 1, .. }
+    expect parsed(damaged.join("\n")) fails Mistake { line: at + 1, .. }
   }
 }
 
 test "a design is written out for editing, without its comments" {
-  expect write(parse("keep 2 1 // warped\ntitle Two cards // mine\n{sample}")) == """
+  expect write(parsed("keep 2 1 // warped\ntitle Two cards // mine\n{sample}")) == """
     title Two cards
 
     color . ivory
@@ -280,12 +286,12 @@ expect kept_words([true, false, true, true, true, false, false, true]) == ["1", 
 
 // A Map's order is no part of its equality, but the charts list the colors in order.
 fn check_reads_back(design: Design) {
-  again = parse(write(design))
+  again = parsed(write(design))
   expect again == design and again.dyes.keys() == design.dyes.keys()
 }
 
 test "a design that's written out reads back the same" (seed: u32) {
-  var design = parse(random_sample(seed).file())
+  var design = parsed(random_sample(seed).file())
   design.is_kept = design.cards.map(_ => Sim.below(2) == 0)
   check_reads_back(design)
 }
@@ -294,12 +300,12 @@ test "any color line that can be read is written so that it reads back" (name: T
   value = sim.one_of(["navy", "NAVY", "#123", "rgb(1,2,3)", "hsl(10,20%,30%)"])
   start = sim.one_of(["", " ", " {value}", "\t/", " a//", " a \t b", " \u{a0}//"])
   line = "color {Char(u8(33 + Sim.below(94)))} {value}{start}{name}"
-  check_reads_back(parse("{line}\n{sample}") catch _ { return })
+  check_reads_back(parsed("{line}\n{sample}") catch _ { return })
 }
 
 test "any title line that can be read is written so that it reads back" (text: Text) {
   start = sim.one_of(["", "/", "a//", "a \t b", "\u{a0}//", "\u{feff}"])
-  check_reads_back(parse("title {start}{text}\n{sample}") catch _ { return })
+  check_reads_back(parsed("title {start}{text}\n{sample}") catch _ { return })
 }
 
 test "the title that any path gives is written so that it reads back" (start: Text, end: Text) {
@@ -310,5 +316,5 @@ test "the title that any path gives is written so that it reads back" (start: Te
 test "a motif whose lines spell a keyword reads back" {
   colors = "color m red\ncolor o tan\ncolor t navy\ncolor i gold\ncolor f gray\n"
   holes = "A motif\nB motif\nC motif\nD motif\nthreading SSSSS\n"
-  check_reads_back(parse("{colors}{holes}motif\nm o t i f"))
+  check_reads_back(parsed("{colors}{holes}motif\nm o t i f"))
 }

@@ -3,6 +3,8 @@ part of designs
 
 const blanks = ascii_set(" \t")
 
+fn is_blank(c: Char) -> Bool { u8.of(Int(c)) is some(byte) and blanks.has(byte) }
+
 fn can_be_in_line(c: Char) -> Bool { c == '\t' or not c.is_unsafe_to_print() }
 
 data Line { number: Int, text: Str }
@@ -16,15 +18,17 @@ fn Line.cut_word(self) -> (Str, Line) {
 }
 
 // Returns a line's symbols, which may be spaced out in any way.
-fn Line.symbols(self) -> List<Char> { @text.char_list().filter(c => c != ' ' and c != '\t') }
+fn Line.symbols(self) -> List<Char> { @text.char_list().filter(c => not is_blank(c)) }
 
-// Leaves out blank lines and comments.
+// Leaves out blank lines and comments. Every line is decoded before any is checked, so that NotUtf8
+// comes ahead of any mistake, even one on an earlier line.
 fn lines_of(file: [u8]) -> List<Line> {
+  decoded_lines = without_byte_order_marks(file).split('\n').map(bytes => decode_line(bytes))
   var lines = List<Line>()
-  for index, (text, comment) in decode_lines(file) {
-    line = Line { number: index + 1, text }
-    if hides_a_line(comment) { fail line.mistake("a comment has a line break in it") }
-    if text.is_empty() { continue }
+  for index, decoded in decoded_lines {
+    line = Line { number: index + 1, text: decoded.text }
+    if hides_a_line(decoded.comment) { fail line.mistake("a comment has a line break in it") }
+    if line.text.is_empty() { continue }
     if not line.text.char_list().all(c => can_be_in_line(c)) {
       fail line.mistake("found a character that can't be printed")
     }
@@ -35,14 +39,21 @@ fn lines_of(file: [u8]) -> List<Line> {
   lines
 }
 
-// Returns every line's text, trimmed, and its comment, which needn't be UTF-8.
-fn decode_lines(file: [u8]) -> List<(Str, [u8])> {
+// Some editors begin a file with this mark, and a tool that adds one without looking leaves two.
+// The weaver can't see them, so they're all dropped.
+fn without_byte_order_marks(file: [u8]) -> [u8] {
   var body = file
   while body.strip_prefix("\u{feff}") is some(rest) { body = rest }
-  body.split('\n').map(line => {
-    (text, comment) = cut_comment(line.trim_start())
-    (text.trim().utf8() else fail NotUtf8 {}, comment)
-  })
+  body
+}
+
+// The text is trimmed, and the comment needn't be UTF-8.
+data DecodedLine { text: Str, comment: [u8] }
+
+fn decode_line(bytes: [u8]) -> DecodedLine {
+  (before_comment, comment) = cut_comment(bytes.trim_start())
+  text = before_comment.trim().utf8() else fail NotUtf8 {}
+  DecodedLine { text, comment }
 }
 
 // Splits a line where its comment starts, at a // that begins the line or follows a blank.

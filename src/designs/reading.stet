@@ -2,33 +2,30 @@
 part of designs
 
 // The file's path gives the title, if the design has no line for it.
-pub fn parse(file: [u8], path: Str = "") -> Design {
+pub fn parse(file: [u8], path: Str) -> Design {
   lines = lines_of(file)
   motif_at =
     lines.find_where(line => line.text == "motif") else fail missing("line that says motif")
-  var dyes = Map<Yarn, Dye>(), card_lines = Map<Text, Line>(), title: Str? = none
+  var dyes = Map<Yarn, Dye>(), by_keyword = Map<Text, Line>()
   for line in lines[..motif_at] {
     (keyword, rest) = line.cut_word()
     match keyword {
-      "title" => {
-        if title is not none { fail line.mistake("title is given twice") }
-        if rest.text.is_empty() { fail line.mistake("the title is empty") }
-        title = rest.text
-      }
       "color" => add_dye(edit dyes, rest)
-      "threading" | "A" | "B" | "C" | "D" | "keep" => {
-        if card_lines.has(keyword) { fail line.mistake("{keyword} is given twice") }
-        card_lines[keyword] = rest
+      "title" | "threading" | "A" | "B" | "C" | "D" | "keep" => {
+        if by_keyword.has(keyword) { fail line.mistake("{keyword} is given twice") }
+        if keyword == "title" and rest.text.is_empty() { fail line.mistake("the title is empty") }
+        by_keyword[keyword] = rest
       }
       else => fail line.mistake("expected title, color, A, B, C, D, threading, keep or motif")
     }
   }
 
-  cards = read_cards(card_lines, dyes)
-  is_kept = read_kept(card_lines.get("keep"), cards.size)
+  cards = read_cards(by_keyword, dyes)
+  is_kept = read_kept(by_keyword.get("keep"), cards.size)
   motif = read_motif(lines[motif_at + 1..], cards.size, dyes)
   if motif.is_empty() { fail lines[motif_at].mistake("the motif has no rows") }
-  Design { title: title else title_from_path(path), dyes, cards, is_kept, motif }
+  title = by_keyword.get("title")?.text else title_from_path(path)
+  Design { title, dyes, cards, is_kept, motif }
 }
 
 fn missing(what: Str) -> Mistake { Mistake { line: none, message: "there is no {what}" } }
@@ -87,11 +84,11 @@ fn read_threadings(line: Line) -> List<Threading> {
   threadings
 }
 
-fn read_cards(lines: Map<Text, Line>, dyes: Map<Yarn, Dye>) -> List<Card> {
-  threadings = read_threadings(lines.get("threading") else fail missing("threading line"))
+fn read_cards(by_keyword: Map<Text, Line>, dyes: Map<Yarn, Dye>) -> List<Card> {
+  threadings = read_threadings(by_keyword.get("threading") else fail missing("threading line"))
   var holes = List<List<Yarn>>()
   for name in hole_names {
-    line = lines.get(name) else fail missing("line for hole {name}")
+    line = by_keyword.get(name) else fail missing("line for hole {name}")
     holes.push(read_symbols(line, threadings.size).map(symbol => read_yarn(line, symbol, dyes)))
   }
 
