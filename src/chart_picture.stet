@@ -5,11 +5,11 @@ import markup
 import unicode
 import ./bands { Band }
 import ./cards { Slant, Yarn, hole_names }
+import ./chart_layout {
+  Layout, baseline, cell, guide_lines, guide_y, key_text_x, labels_x, left, panel_names_y, title_y,
+  upper_numbers_y,
+}
 
-const cell = 22
-const left = 48
-const top = 156
-const panel_gap = 48
 const min_width = 560
 const font_size = 12
 const title_size = 18
@@ -27,19 +27,6 @@ const setup_notes = [
 const print_style: Html =
   `<style>@media print { svg { max-width: calc(100% - 1px); height: auto } }</style>`
 
-// Where the parts of the chart go.
-data Layout { cards: Int, rows: Int }
-
-fn Layout.turns_x(self, card: Int) -> Int { left + card * cell }
-fn Layout.twist_x(self, card: Int) -> Int { @turns_x(@cards) + panel_gap + card * cell }
-fn Layout.row_y(self, row: Int) -> Int { top + (@rows - 1 - row) * cell }
-
-// The cards are numbered above the rows too, since a printed chart may take several pages.
-const head_y = top - cell
-
-// Line 0 below the rows has the cards' numbers, and the threading follows it.
-fn Layout.foot_y(self, line: Int) -> Int { top + (@rows + line) * cell }
-
 fn square(x: Int, y: Int, fill: Str) -> Html {
   "<rect x=\"{x}\" y=\"{y}\" width=\"{cell}\" height=\"{cell}\" fill=\"{fill}\" stroke=\"#999\" stroke-width=\".5\"/>\n"
 }
@@ -47,7 +34,7 @@ fn square(x: Int, y: Int, fill: Str) -> Html {
 // Centers text in the cell at x and y, and squeezes it if it's long.
 fn label(x: Int, y: Int, text: Str) -> Html {
   size = min(10, 36 / max(text.size, 1))
-  "<text x=\"{x + cell / 2}\" y=\"{y + 15}\" font-size=\"{size}\" text-anchor=\"middle\">{text}</text>\n"
+  "<text x=\"{x + cell / 2}\" y=\"{y + baseline}\" font-size=\"{size}\" text-anchor=\"middle\">{text}</text>\n"
 }
 
 // Black or white, whichever stands out on this color.
@@ -57,7 +44,7 @@ fn ink_on(color: Color) -> Color {
 
 // Yarns may look alike, so one in the threading has its symbol as well as its color.
 fn threaded_hole(x: Int, y: Int, yarn: Yarn, color: Color) -> Html {
-  symbol: Html = "<text x=\"{x + cell / 2}\" y=\"{y + 15}\" font-size=\"13\" text-anchor=\"middle\" fill=\"{ink_on(color)}\">{yarn}</text>\n"
+  symbol: Html = "<text x=\"{x + cell / 2}\" y=\"{y + baseline}\" font-size=\"13\" text-anchor=\"middle\" fill=\"{ink_on(color)}\">{yarn}</text>\n"
   "{square(x, y, "{color}")}{symbol}"
 }
 
@@ -98,6 +85,20 @@ fn twist_color(twist: Int, limit: Int) -> Text {
 
 fn fill_of(band: Band, yarn: Yarn) -> Text { "{band.dye(yarn).color}" }
 
+fn draw_head(band: Band, layout: Layout, title: Str) -> List<Html> {
+  guide: [Text; guide_lines] = [
+    "Weave from the bottom up. Turn white cells forward and gray ones backward.",
+    "A pink frame marks a wrong color.",
+    "Twist is in quarter turns, with a limit of {band.limit} either way.",
+  ]
+
+  var parts: List<Html> = [heading(left, title_y, title)]
+  for line, text in guide { parts.push(caption(left, guide_y(line), text)) }
+  parts.push(caption(layout.turns_x(0), panel_names_y, "Turns"))
+  parts.push(caption(layout.twist_x(0), panel_names_y, "Twist"))
+  parts
+}
+
 fn draw_card(band: Band, layout: Layout, at: Int) -> List<Html> {
   cord = band.cords[at]
   x = layout.turns_x(at)
@@ -112,61 +113,80 @@ fn draw_card(band: Band, layout: Layout, at: Int) -> List<Html> {
     parts.push(label(twist_x, y, "{stitch.twist}"))
   }
 
-  for y in [head_y, layout.foot_y(0)] {
+  for y in [upper_numbers_y, layout.lower_numbers_y()] {
     parts.push(label(x, y, "{at + 1}"))
     parts.push(label(twist_x, y, "{at + 1}"))
   }
 
   for hole, yarn in cord.card.holes {
-    parts.push(threaded_hole(x, layout.foot_y(1 + hole), yarn, band.dye(yarn).color))
+    parts.push(threaded_hole(x, layout.hole_y(hole), yarn, band.dye(yarn).color))
   }
 
-  parts.push(label(x, layout.foot_y(5), cord.card.threading.letter))
+  parts.push(label(x, layout.threading_y(), cord.card.threading.letter))
   parts
+}
+
+// Numbers the rows beside each panel, and names the holes beside the threading.
+fn draw_row_labels(layout: Layout) -> List<Html> {
+  beside_turns = labels_x(layout.turns_x(0))
+  beside_twist = labels_x(layout.twist_x(0))
+  var parts = List<Html>()
+  for row in 0..layout.rows {
+    parts.push(label(beside_turns, layout.row_y(row), "{row + 1}"))
+    parts.push(label(beside_twist, layout.row_y(row), "{row + 1}"))
+  }
+
+  for hole, name in hole_names { parts.push(label(beside_turns, layout.hole_y(hole), name)) }
+  parts
+}
+
+fn key_text(band: Band, yarn: Yarn) -> Text { "{yarn}  {band.dye(yarn).name}" }
+
+fn draw_key(band: Band, layout: Layout) -> List<Html> {
+  var parts = List<Html>()
+  for entry, yarn in band.dyes.keys() {
+    y = layout.key_y(entry)
+    parts.push(square(left, y, fill_of(band, yarn)))
+    parts.push(caption(key_text_x, y + baseline, key_text(band, yarn)))
+  }
+
+  parts
+}
+
+fn draw_notes(layout: Layout) -> List<Html> {
+  List.filled_by(setup_notes.size, line => caption(left, layout.note_y(line), setup_notes[line]))
+}
+
+// The page is as wide as the panels, the title and the key need.
+fn page_width(band: Band, layout: Layout, title: Str) -> Int {
+  var width = max(min_width, layout.width_for_panels())
+  width = max(width, left + heading_width(title))
+  for yarn, _ in band.dyes {
+    // The viewer chooses the font, so this leaves room for letters that are as wide as they're
+    // high.
+    width = max(width, key_text_x + font_size * unicode.display_width(key_text(band, yarn)))
+  }
+
+  width
 }
 
 pub fn draw(band: Band, title: Str) -> Text {
   claim heading(title: title) called
 
-  layout = Layout { cards: band.cords.size, rows: band.rows }
-  var parts: List<Html> = [
-    heading(left, 34, title),
-    caption(left, 62, "Weave from the bottom up. Turn white cells forward and gray ones backward."),
-    caption(left, 80, "A pink frame marks a wrong color."),
-    caption(left, 98, "Twist is in quarter turns, with a limit of {band.limit} either way."),
-    caption(left, head_y - 8, "Turns"),
-    caption(layout.twist_x(0), head_y - 8, "Twist"),
-  ]
+  layout = Layout {
+    cards: band.cords.size,
+    rows: band.rows,
+    yarns: band.dyes.size,
+    notes: setup_notes.size,
+  }
 
+  var parts = draw_head(band, layout, title)
   for at in 0..band.cords.size { parts.append(draw_card(band, layout, at)) }
-  label_x = left - cell - 4
-  for row in 0..band.rows {
-    parts.push(label(label_x, layout.row_y(row), "{row + 1}"))
-    parts.push(label(layout.twist_x(0) - cell - 4, layout.row_y(row), "{row + 1}"))
-  }
-
-  for hole, name in hole_names { parts.push(label(label_x, layout.foot_y(1 + hole), name)) }
-  var y = layout.foot_y(6) + cell / 2, width = max(layout.twist_x(layout.cards) + cell, min_width)
-  width = max(width, left + heading_width(title))
-  for yarn, dye in band.dyes {
-    parts.push(square(left, y, fill_of(band, yarn)))
-    entry = "{yarn}  {dye.name}"
-    entry_x = left + cell + 8
-    parts.push(caption(entry_x, y + 15, entry))
-
-    // The viewer chooses the font, so this leaves room for letters that are as wide as they're
-    // high.
-    width = max(width, entry_x + font_size * unicode.display_width(entry))
-    y += cell
-  }
-
-  y += cell / 2
-  for note in setup_notes {
-    y += 18
-    parts.push(caption(left, y, note))
-  }
-
-  height = y + cell
+  parts.append(draw_row_labels(layout))
+  parts.append(draw_key(band, layout))
+  parts.append(draw_notes(layout))
+  width = page_width(band, layout, title)
+  height = layout.height()
   picture: Html = """
     <svg xmlns="http://www.w3.org/2000/svg" width="{width}" height="{height}" viewBox="0 0 {width} {height}" font-family="sans-serif" font-size="{font_size}">
     <title>{title}</title>
