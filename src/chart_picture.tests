@@ -1,40 +1,75 @@
 import ./designs
 
-// This card turns forward three times, and then the limit sends it back, to a wrong color.
-fn sample() -> Text {
-  design = designs.parsed("""
-    color r red <script> & co
-    color k black
-    color b blue
-    A k
-    B k
-    C b
-    D r
-    threading Z
-    motif
-    r
-    b
-    k
-    k
-    """)
+const one_card = "color a red\nA a\nB a\nC a\nD a\nthreading S\nmotif\na"
 
-  draw(bands.plan(design, 4, 3), "Sampler")
+// Under a limit of 3, this card turns forward three times, and then has to go back, to a wrong
+// color.
+const sampler = """
+  color r red <script> & co
+  color k black
+  color b blue
+  A k
+  B k
+  C b
+  D r
+  threading Z
+  motif
+  r
+  b
+  k
+  k
+  """
+
+fn chart_of(file: Str, title: Str = "Sampler") -> Text {
+  design = designs.parsed(file)
+  draw(bands.plan(design, design.motif.size, limit: 3), title)
+}
+
+// Where a chart of one card has its cells. These are written out, and not taken from chart_layout,
+// so that a slip there shows.
+const side = 22
+const middle = side / 2
+const margin = 48
+const turn_x = margin
+const twist_x = turn_x + side + margin
+const top_y = 156  // That's below the title, the guide and the cards' numbers.
+
+// The sampler's four rows count from 1 at the bottom.
+fn row_y(row: Int) -> Int { top_y + (4 - row) * side }
+
+fn first_number(svg: Str, attribute: Str) -> Int {
+  svg.cut_text(attribute).1?.cut('"').0.to_int() else panic("expected a number")
+}
+
+// The opening tag of this text.
+fn tag_of(picture: Str, text: Str) -> Text {
+  escaped: Html = "{text}"
+  (before, some(_)) = picture.cut_text(">{escaped.text()}</text>") else panic("a text isn't whole")
+  before.cut_last('\n').1 else before
+}
+
+// The width that's left on the page from where this tag's text starts.
+fn room_for(picture: Str, tag: Str) -> Int {
+  first_number(picture, `width="`) - first_number(tag, ` x="`)
 }
 
 test "only the backward turn is shaded, and only the wrong color is framed" {
-  picture = sample()
-  expect picture.count(`fill="#bbb"`) == 1 and picture.contains(square(48, 156, "#bbb").text())
-  expect picture.count("#e0007a") == 1 and picture.contains(wrong_color_frame(48, 156).text())
+  picture = chart_of(sampler)
+  expect picture.count(`fill="#bbb"`) == 1
+  expect picture.contains(square(turn_x, row_y(4), "#bbb").text())
+  expect picture.count("#e0007a") == 1
+  expect picture.contains(wrong_color_frame(turn_x, row_y(4)).text())
 }
 
 test "stitches lean as they will in the band" {
-  expect sample().contains(`translate(59 233) rotate(50)" fill="#000000"`)
-  expect sample().contains(`translate(59 167) rotate(-50)" fill="#0000ff"`)
+  (row, angle, fill) = each((1, 50, "#000000"), (4, -50, "#0000ff"))
+  center = "{turn_x + middle} {row_y(row) + middle}"
+  expect chart_of(sampler).contains("translate({center}) rotate({angle})\" fill=\"{fill}\"")
 }
 
 test "the twist is shown for each row" {
-  for row, twist in [1, 2, 3, 2] {
-    expect sample().contains(label(118, 222 - 22 * row, "{twist}").text())
+  for (row, twist) in [(1, 1), (2, 2), (3, 3), (4, 2)] {
+    expect chart_of(sampler).contains(label(twist_x, row_y(row), "{twist}").text())
   }
 }
 
@@ -42,10 +77,8 @@ expect twist_color(0, 8) == "hsl(208,80%,100%)"
 expect twist_color(8, 8) == "hsl(28,80%,62%)"
 expect twist_color(-4, 8) == "hsl(208,80%,81%)"
 
-test "a yarn's name can't add markup" { expect sample().contains("&lt;script&gt; &amp; co") }
-
-fn chart_of(design: Str, title: Str = "Sampler") -> Text {
-  draw(bands.plan(designs.parsed(design), 1, 4), title)
+test "a yarn's name can't add markup" {
+  expect chart_of(sampler).contains("&lt;script&gt; &amp; co")
 }
 
 test "yarns that look alike can be told apart in the threading" {
@@ -78,15 +111,9 @@ test "a symbol stands out on a yarn of any color" (red: u8, green: u8, blue: u8)
   expect contrast >= 3.0 or contrast <= 1.0 / 3.0
 }
 
-fn first_number(svg: Str, attribute: Str) -> Int {
-  svg.cut_text(attribute).1?.cut('"').0.to_int() else panic("expected a number")
-}
-
-// The width that chart.svg leaves for a yarn's line in its key, on a chart of one card.
-fn room_for(name: Str) -> Int {
-  picture = chart_of("color a red {name}\nA a\nB a\nC a\nD a\nthreading S\nmotif\na")
-  (before, some(_)) = picture.cut_text(">a  ") else panic("the key has no line")
-  first_number(picture, `width="`) - first_number(before.cut_last('\n').1 else before, ` x="`)
+fn room_in_key(name: Str) -> Int {
+  picture = chart_of(one_card.replace("a red", "a red {name}"))
+  room_for(picture, tag_of(picture, "a  {name}"))
 }
 
 test "a long name isn't cut off in the key" {
@@ -94,7 +121,7 @@ test "a long name isn't cut off in the key" {
     "Linen 16/2, half bleached, the big cone from the guild's spring sale, color no. 0000, lot 4471"
 
   // That's how wide Chromium draws this line, in Liberation Sans.
-  expect room_for(name) >= 493
+  expect room_in_key(name) >= 493
 }
 
 // Some of the widest characters, and their widths in the key's type.
@@ -106,10 +133,8 @@ table WideLetter | text: Str | pixels: Int {
 
 test "the key has room for a name of any length" (letter: WideLetter, extra: u8) {
   length = 1 + Int(extra)
-  expect room_for(letter.text.repeat(length)) >= letter.pixels * (length + 1)
+  expect room_in_key(letter.text.repeat(length)) >= letter.pixels * (length + 1)
 }
-
-const one_card = "color a red\nA a\nB a\nC a\nD a\nthreading S\nmotif\na"
 
 test "a title keeps its blanks, and can't add markup" {
   expect chart_of(one_card, "<b>  &amp; </text>")
@@ -131,7 +156,7 @@ test "a card is numbered above its turns and its twist" {
     line.ends_with(">1</text>") and first_number(line, ` y="`) < first_number(cell_line, ` y="`)
   })
 
-  expect above.map(line => first_number(line, ` x="`)) == [59, 129]
+  expect above.map(line => first_number(line, ` x="`)) == [turn_x + middle, twist_x + middle]
 }
 
 // The widest characters of their kinds in Liberation Sans and DejaVu Sans, as Chromium measures
@@ -153,8 +178,7 @@ test "a chart of one card has room for a title of any length" (letter: WideInTit
   length = 1 + Int(extra)
   title = letter.text.repeat(length)
   picture = chart_of(one_card, title)
-  (before, some(_)) = picture.cut_text(">{title}</text>") else panic("the title isn't whole")
-  tag = before.cut_last('\n').1 else before
-  room = first_number(picture, `width="`) - first_number(tag, ` x="`)
-  expect 100 * room >= letter.hundredths * first_number(tag, `font-size="`) * length
+  tag = tag_of(picture, title)
+  size = first_number(tag, `font-size="`)
+  expect 100 * room_for(picture, tag) >= letter.hundredths * size * length
 }
