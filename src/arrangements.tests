@@ -3,7 +3,7 @@ import ./cards { Wish }
 import ./designs
 import ./loom { SmallCard, SmallWish, arrange_by_hand, card_of, plan_by_hand, wishes_of }
 import ./planner { Limit }
-import ./samples { random_sample }
+import ./samples { SmallLimit, random_sample }
 
 fn arranged(card: Str, motif: Str, limit: Limit = 16) -> Card {
   best_cord(Cord(card_of(card), wishes_of(motif), limit)).card
@@ -44,7 +44,6 @@ test "the last ties go to her S or Z, and then to ASCII order" {
 }
 
 type FewWishes = List<SmallWish> where 1 <= it.size <= 5
-type SmallLimit = Int where 1 <= it <= 5
 
 test "the card is the one chosen by trying every plan of every arrangement" (
   small_card: SmallCard,

@@ -11,10 +11,7 @@ pub table Turn | twist: Int | letter: Str {
 }
 
 // Which way a stitch leans, seen from the weaver's seat.
-pub table Slant | mark: Str {
-  rising        | "/"
-  falling       | "\\"
-}
+pub type Slant = rising | falling
 
 pub table Threading | letter: Str {
   s                 | "S"

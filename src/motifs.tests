@@ -5,12 +5,17 @@ fn motif_of(lines: Str) -> Motif {
   lines.split(' ').map(line => wishes_of(line).map(wish => wish.yarn))
 }
 
+table mark_of(slant: Slant?) -> Str {
+  some(:rising)  => "/"
+  some(:falling) => "\\"
+  none           => "-"
+}
+
 // Draws the wished slants, top line first.
 fn slants(motif: Motif, repeats: Int = 1) -> Text {
   rows = motif.size * repeats
   columns = List.filled_by(motif[0].size, card => wishes_for(motif, card, rows))
-  lines =
-    List.filled_by(rows, row => columns.map(wishes => wishes[row].slant?.mark else "-").join(""))
+  lines = List.filled_by(rows, row => columns.map(wishes => mark_of(wishes[row].slant)).join(""))
   lines.reversed().join(" ")
 }
 

@@ -1,4 +1,4 @@
-// Designs for the tests that run the whole command.
+// Generated designs, for the tests of single modules and of the whole command.
 import random
 import ./cards { Card, Threading, Wish, Yarn }
 import ./loom { FewYarns, SmallCard, wishes_by_hand }
