@@ -1,5 +1,6 @@
 #!/bin/sh
-# Plans the slowest band that the caps allow. That takes over a minute, so the gate leaves it out.
+# Plans a band at both caps, under a limit that's too high to matter. That can take over a minute,
+# so the gate leaves it out.
 # Run it from the project's top, as in `PROGRAM=$PWD/tmp/bands slow/caps.sh`.
 set -eu
 

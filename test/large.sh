@@ -1,21 +1,9 @@
 #!/bin/sh
 # Plans a band far larger than most weavers would, 100 cards by 2,000 rows, and weaves by its chart.
 set -eu
+. "$(dirname "$0")/random_design.sh"
 
-awk 'function line(  text, card) {
-  for (card = 0; card < 100; card++) text = text substr("abc", 1 + int(rand() * 3), 1)
-  return text
-}
-BEGIN {
-  srand(1)
-  print "color a red\ncolor b gold\ncolor c navy"
-  print "A " line() "\nB " line() "\nC " line() "\nD " line()
-  printf "threading "
-  for (pair = 0; pair < 50; pair++) printf "SZ"
-  print "\nmotif"
-  for (row = 0; row < 100; row++) print line()
-}' > design
-
+random_design 100 100 > design
 "$PROGRAM" design band --repeat 20 --limit 40 > out
 grep -q '^100 cards, 2,000 rows: ' out
 
