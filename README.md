@@ -1,37 +1,19 @@
 # Card Woven Bands
 
-Give it your threading and a motif, and it finds the forward and backward turns of each four-holed
-card that draw the motif best, without letting the twist behind any card pass your limit.
+This program works out how to turn your weaving cards so that they draw a motif of your own.
 
-    stet build -o tmp/bands
-    tmp/bands examples/hearts.txt tmp/hearts --repeat 3
-    tmp/bands examples/diagonals.txt tmp/diagonals --repeat 12 --limit 20
-    tmp/bands examples/hearts.txt tmp/arranged --repeat 3 --arrange
+In tablet weaving, or card weaving, you make a narrow band with a pack of square cards, each of
+which has a thread through a hole in each corner. For every row, you give each card a quarter turn,
+forward or backward. That brings one of its four threads to the top, as one slanting stitch.
 
-`--repeat` is how many times to weave the motif (1 by default). `--limit` is the most twist that a
-card may build up in either direction, in quarter turns (16 by default). The command prints a line
-of totals, and saves four files in the folder, replacing any from an earlier run:
+Each turn also twists the threads behind the card. If a card keeps going one way, they wind up until
+they're too tight to weave. Turning it back unwinds them, but changes the order of its colors and
+the slant of its stitches. So you give the program your threading, your motif and a limit on twist,
+and it finds the turns that draw the motif best without letting any card pass that limit.
 
-| File | What it has |
-|-|-|
-| band.svg | The band as it will look |
-| chart.svg | The turning chart, to be read from the bottom up, with each card's twist beside it, and how to set up the cards |
-| chart.txt | The same turns as text, from row 1 down, and how to set up the cards |
-| compromises.txt | Each wrong color and rough slant, and what a card could do with no twist limit |
-
-Each card's plan has the fewest wrong colors that the limit allows. Ties go to fewer reversals, and
-then to fewer *rough slants*, which are stitches that lean against a diagonal outline in the motif.
-If a card has many of those, try swapping its S for a Z, or let `--arrange` choose.
-
-Your design may be a symbolic link, or be in a linked folder, even inside the folder that you save
-in. If the name of a file to be saved is a link, the run is refused.
-
-In print, a chart.svg that's too wide shrinks to the paper's width and keeps its shape, so very wide
-charts print small. On screen it keeps its full size. A long chart runs over several pages, and may
-break inside a row. The picture's name is the band's title, so turn on the browser's headers to have
-that on every page. The cards are numbered above the top row and below row 1.
-
-## A design
+## A first band
+You describe a band in a text file, called a design. This one is examples/chevrons.txt. It has two
+yarns and eight cards, and each column of symbols belongs to one card.
 
     // Chevrons
     title Chevrons for a belt
@@ -50,6 +32,49 @@ that on every page. The cards are numbered above the top row and below row 1.
     ##....##
     #..##..#
 
+From the project's top folder, build the program, and then plan six repeats of the motif:
+
+    stet build -o tmp/bands
+    tmp/bands examples/chevrons.txt tmp/chevrons --repeat 6
+
+The second command prints a line of totals:
+
+    8 cards, 24 rows: 0 wrong colors, 8 reversals, 50 rough slants.
+
+Every stitch has the right color, but each card has to change direction once to stay within the
+limit, so 50 stitches lean the wrong way. With `--limit 24`, no card has to. The command also saves
+four files in tmp/chevrons:
+
+| File | What it has |
+|-|-|
+| band.svg | The band as it will look |
+| chart.svg | The turning chart, to be read from the bottom up, with each card's twist beside it, and how to set up the cards |
+| chart.txt | The same turns as text, from row 1 down, and how to set up the cards |
+| compromises.txt | Each wrong color and rough slant, and what a card could do with no twist limit |
+
+Open the pictures in a web browser. There are three more designs to try in examples/. The command
+has these options:
+
+- `--repeat N` (`-r`) is how many times to weave the motif. It's 1 by default.
+- `--limit N` (`-l`) is the most twist that any card may build up in either direction, in quarter
+  turns. It's 16 by default.
+- `--arrange` (`-a`) lets the program improve your threading too, as described below.
+
+## How the turns are chosen
+A card's *twist* starts at 0, and is its forward turns less its backward turns. Of all the plans
+that keep it within your limit, each card gets the best:
+
+1. It has the fewest *wrong colors*, which are stitches that differ from your motif.
+2. Ties go to fewer *reversals*, which are turns in the opposite direction to the same card's turn
+   in the row before.
+3. Further ties go to fewer *rough slants*, which are stitches that lean against a diagonal outline
+   in the motif. If a card has many of those, try swapping its S for a Z, or let `--arrange` choose.
+4. Any ties that are left are settled from row 1 up. The card takes the turn that unwinds it, or
+   turns forward if it has no twist. A band needn't end untwisted.
+
+## Writing a design
+Each line before the motif begins with a word that says what it gives.
+
 - `title` is optional, and may come once, anywhere before `motif`. The rest of its line, which can't
   be empty, goes at the top of chart.svg, chart.txt and compromises.txt. Without it, the title is
   the file's name, less its folders, one final `.txt` and the blanks at its ends, so
@@ -58,8 +83,8 @@ that on every page. The cards are numbered above the top row and below row 1.
 - `color` gives a symbol, a CSS color as one word, and a name if you like. A symbol is any printable
   ASCII character but `?` and `/`.
 - `A` to `D` give the yarn in that hole of each card, from left to right, and `threading` gives each
-  card's S or Z. An S card turned forward makes a stitch that leans like `/`. That hasn't been tried
-  on a loom.
+  card's S or Z, which describes the threads' path through it. An S card turned forward makes a
+  stitch that leans like `/`. That hasn't been tried on a loom.
 - `keep` is optional, and lists the cards that `--arrange` has to leave alone, as in
   `keep 1-2 9 15-16`. Cards count from 1 on the left. Ranges may overlap and come in any order.
 - `motif` comes last. Draw it as the band should look from your seat, so its bottom line is woven
@@ -82,8 +107,11 @@ whose plan is best for your repeats and limit. Ties go to the card as you wrote 
 that turns forward in row 1, then to your S or Z, and then to the symbols' ASCII order.
 
 The totals and the four files describe the arranged band. After the totals come those of your own
-threading and each card that changed, or else `No card was rearranged.` The third command above
-prints:
+threading and each card that changed, or else `No card was rearranged.` For example, run:
+
+    tmp/bands examples/hearts.txt tmp/hearts --repeat 3 --arrange
+
+That prints:
 
     16 cards, 48 rows: 0 wrong colors, 230 reversals, 6 rough slants.
     As written: 0 wrong colors, 232 reversals, 0 rough slants.
@@ -93,21 +121,34 @@ prints:
 A fifth file, arranged.txt, is your design with the new threading and without its comments. It has a
 `title` line even if your title came from the file's name. Running it without `--arrange`, with the
 same limit and repeats, gives the same totals and four files. Such a run never touches arranged.txt,
-so one that's left in the folder may be of an earlier band. To arrange it again, save into another
-folder, since a design is never overwritten. Copy arranged.txt before you edit it, because the next
-run with `--arrange` into its folder replaces it, edits and all.
+so one that's left in the folder may be of an earlier band, with no warning. To arrange it again,
+save into another folder, since a design is never overwritten. Copy arranged.txt before you edit it,
+because the next run with `--arrange` into its folder replaces it, edits and all.
 
-## Exit codes and size
-It exits with 0 when the files are saved, even if there are compromises, with 1 for a mistake in the
-design, and with 2 for a wrong command, a design that can't be read or a band that's too large. It
-exits with 3 if a file couldn't be saved. If the files are saved but the totals can't be printed, it
-exits with 101, or with 141 for a closed pipe.
+## Printing the chart
+In print, a chart.svg that's too wide shrinks to the paper's width and keeps its shape, so very wide
+charts print small. On screen it keeps its full size. A long chart runs over several pages, and may
+break inside a row. The picture's name is the band's title, so turn on the browser's headers to have
+that on every page. The cards are numbered above the top row and below row 1.
+
+## How the files are saved
+A run replaces the files of an earlier one. If one of its files is write-protected, or its name is a
+symbolic link, the run is refused and none is replaced. Your design may be a link, or be in a linked
+folder, even inside the folder that you save in.
 
 The old files stay until all four new ones, or five with `--arrange`, have been written as hidden
 drafts in the same folder. If the command fails or is interrupted after that, some of those files may
 be missing, but the ones that are there all belong to one band. Running it again mends the folder.
 Two runs into one folder take turns, unless its disk has no locks.
 
+## Exit codes
+The command exits with 0 when the files are saved, even if there are compromises. It exits with 1
+for a mistake in the design, with 2 for a wrong command, a design that can't be read or a band
+that's too large, and with 3 if a file couldn't be saved. If the files are saved but the totals
+can't be printed, it exits with 101, or with 141 for a closed pipe. If memory runs out, it exits
+with 102, unless the system ends it first.
+
+## How large a band may be
 A band may have at most 10,000 rows, and at most 500,000 stitches. Its rows are the motif's lines
 times the repeats, and its stitches are its rows times its cards, `?` cells included. A larger band
 is refused before any planning, with the largest `--repeat` that would fit, or with word that the
@@ -133,8 +174,6 @@ Arranging is slowest when all 48 arrangements of each card tie, as under a motif
 limit is within reach. Planning then takes up to 48 times as long. That was 14 s for 50 cards by
 10,000 rows under a limit of 16, and 7 s for 40 cards by 600 rows under a limit of 599. At 50 by
 10,000 under a limit in the thousands, expect most of an hour. A kept card costs nothing extra.
-
-If memory runs out, the command exits with 102, unless the system ends it first.
 
 ## What's proved, and what's tested
 Proved, for any cards, motif and limit, whenever planning returns (src/rules.stet has the terms):
