@@ -175,8 +175,30 @@ limit is within reach. Planning then takes up to 48 times as long. That was 14 s
 10,000 rows under a limit of 16, and 7 s for 40 cards by 600 rows under a limit of 599. At 50 by
 10,000 under a limit in the thousands, expect most of an hour. A kept card costs nothing extra.
 
-## What's proved, and what's tested
-Proved, for any cards, motif and limit, whenever planning returns (src/rules.stet has the terms):
+## What's proved, and what's only tested
+What's *proved* has been checked by Stet's prover for any cards, motif and limit, and what's
+*tested* has been tried on examples. The proofs about a band hold whenever planning returns, and
+src/rules.stet defines their terms. They start from a design that has been read, and stop at the
+stitches, cells and numbers, with each yarn known by its symbol.
+
+### Is my design understood?
+It's proved that:
+- The command plans the design that it read, with the repeats and the limit that it read from the
+  options.
+- It passes the title that it read to all three sheets. The texts for chart.txt and compromises.txt
+  begin with that title and an empty line.
+- Two designs that differ only in their titles are planned as the very same band.
+
+It's only tested that:
+- The options and the design, its `keep` line included, are read correctly, and its mistakes are
+  found. Generated designs are run with and without comments, and have to give the same output and
+  files. With another line break in place of a line feed, they have to be read the same or refused.
+- The title is found, in its line or in the file's name, and chart.svg shows it and is named by it.
+  Generated designs are run with and without a title, and have to give the same output, band.svg and
+  turns.
+
+### Are these the best turns within my limit?
+It's proved that:
 - Every card makes exactly one quarter turn in every row, and its twist never passes the limit.
 - No other plan within the limit has fewer wrong colors than a card's plan. None with as few has
   fewer reversals, and none that ties on both has fewer rough slants.
@@ -186,70 +208,81 @@ Proved, for any cards, motif and limit, whenever planning returns (src/rules.ste
   A `?` cell, or a stitch with only a plain area or straight stripes around it, asks for no slant.
   One with only diagonal stripes around it is never asked to lean across them. That goes for the
   band's edges and corners too.
+
+It's only tested that the program's card behaves like a model whose threads are moved from corner to
+corner. Nobody has tried a chart on a real loom.
+
+### If I follow the chart, will I get the band in the picture?
+It's proved that:
 - The stitches that are passed on to be drawn are those that a card's turns make.
+- A turn's cell for chart.txt has that turn's letter, and a star exactly when it's a reversal.
+- A card's "Most" is the largest twist that it has either way, and "At end" is its last.
+
+It's only tested that:
+- Those are put in the right places in the files, with the right colors, names and words. Tests
+  thread and turn the model's cards by chart.txt alone, and by chart.svg alone, going by each
+  chart's own labels, and compare the result with band.svg. They use generated designs of up to 12
+  cards and 32 rows, one of 101 cards and one of 112 rows. Those of 3 cards and up to 8 rows are
+  also compared with every possible plan. test/large.sh checks the colors and reversals of 100 cards
+  by 2,000 rows against chart.txt.
+- The stitches in band.svg have the right outlines, and the twist in chart.svg has the right
+  shading, in a few examples. No test looks at a rendered picture, or at the fringes.
+- chart.svg fits the paper, and has its full size on screen. test/print.py measures that in
+  Chromium, on upright Letter paper, for up to 1,000 cards. It's skipped if there's no Chromium.
+- chart.svg has room for its title. That's tested against the widest characters of Liberation Sans
+  and DejaVu Sans, so a long run of wider ones, in another font, could pass the chart's edge.
+
+### Am I told of every compromise?
+It's proved that:
 - A stitch is picked as a wrong color exactly when it differs from the motif, and as a rough slant
   exactly when it leans against the slant that it was asked for.
-- A turn's cell for chart.txt has that turn's letter, and a star exactly when it's a reversal.
 - A card's counts of wrong colors, reversals and rough slants are the ones that its plan was ranked
-  by, and the totals are their sums. Its figures with no twist limit are those of the best plan
-  under a limit that it can't reach.
-- A card's "Most" is the largest twist that it has either way, and "At end" is its last.
+  by, and the totals are their sums. Just as many wrong and rough rows are picked as its counts say.
+- A card's figures with no twist limit are those of the best plan under a limit that it can't reach.
+
+It's only tested that those are worded correctly on the screen and in compromises.txt, and that the
+printed totals are those of the right band. The tests that weave by chart.txt compare all of both.
+
+### Does `--arrange` find the best threading?
+It's proved that:
+- With `--arrange`, the command arranges your band around your kept cards, and passes the result on
+  to be drawn. Without it, it arranges nothing, and passes on the band as you wrote it.
 - An arranged card has exactly the threads that it was given, and is planned for the same column and
   limit. A kept card and its plan are unchanged.
 - For any other card, no order of its threads, S or Z, has a better plan within the limit, and ties
   are settled in the order given above. A card is changed only for a strictly better plan.
-- Two designs that differ only in their titles are planned as the very same band.
-
-Proved of the command:
-- It reads no file's contents but those of the design that you named.
-- It changes no file until a design has been read with no mistake found.
-- It plans the design that it read, with the repeats and the limit that it read from the options.
-- With `--arrange`, it arranges that band around your kept cards, and passes the result on to be
-  drawn. Without it, it arranges nothing, and passes on the band as you wrote it.
 - arranged.txt is among the files to be saved exactly when `--arrange` is given, and is given the
   arranged cards.
-- It passes the title that it read to all three sheets. The texts for chart.txt and compromises.txt
-  begin with that title and an empty line.
-- It never plans a band that's over either cap, and changes no file or folder if it's asked for one.
-  Once it has read a design, it goes on to plan any band that's within both.
-- The number that it works out as the largest `--repeat` fits both caps, and one more doesn't.
+
+It's only tested that arranged.txt has your colors, kept cards and motif, and that running it gives
+the same totals and four files. That's tried on generated designs, and by test/arrange.sh at up to
+50 cards by 10,000 rows.
+
+### Are my files safe?
+It's proved that:
+- The command reads no file's contents but those of the design that you named.
+- It changes no file until a design has been read with no mistake found.
 - It writes, removes or renames a file only after the system has said that it isn't the design.
   Another program could still move files after the check.
 - No new file gets its name until every old file that the run replaces has been removed.
 
-All of those proofs start from a design that has been read, and stop at the stitches, cells and
-numbers, with each yarn known by its symbol. Putting those in the right places in the files, with
-the right colors, names and words, is only tested.
+It's only tested that:
+- A design can be read through links, a link in a saved file's place is refused, and nothing is
+  written outside the folder.
+- A run without `--arrange` leaves an existing arranged.txt alone, and one with it refuses a
+  write-protected or linked one.
+- A file that couldn't be saved is reported.
+- The run's files are all of one band after a kill, a power cut, a failing disk or two runs at once.
+  That's tried on a simulated machine.
 
-Also only tested:
-- That the model of a card matches one whose threads are moved from corner to corner. Nobody has
-  tried a chart on a real loom.
-- Reading the options and a design, its `keep` line included, and finding its mistakes. Generated
-  designs are run with and without comments, and have to give the same output and files. With
-  another line break in place of a line feed, they have to be read the same or refused.
-- Finding the title, in its line or in the file's name, and how chart.svg shows it and is named by
-  it. Generated designs are run with and without a title, and have to give the same output, band.svg
-  and turns. The room for a title is tested against the widest characters of Liberation Sans and
-  DejaVu Sans, so a long run of wider ones, in another font, could pass the chart's edge.
-- The lines that are printed, and that their totals are those of the right band.
-- That arranged.txt has your colors, kept cards and motif, and that running it gives the same totals
-  and four files. That's tested on generated designs, and by test/arrange.sh at up to 50 cards by
-  10,000 rows.
-- That a run without `--arrange` leaves an existing arranged.txt alone, and that one with it refuses
-  a write-protected or linked one.
-- That a design can be read through links, that a link in a saved file's place is refused, and that
-  nothing is written outside the folder.
-- The line that refuses a band for its size, and that a band at both caps gets saved. test/caps.sh
-  saves one of 50 cards by 10,000 rows, and slow/caps.sh does that under a limit too high to matter.
-- Writing the four files. Tests thread and turn the model's cards by chart.txt alone, and by
-  chart.svg alone, going by each chart's own labels, and compare the result with band.svg and with
-  all of compromises.txt. They use generated designs of up to 12 cards and 32 rows, one of 101 cards
-  and one of 112 rows. Those of 3 cards and up to 8 rows are also compared with every possible plan.
-  A script checks the colors and reversals of 100 cards by 2,000 rows against chart.txt.
-- The outlines of the stitches in band.svg, and the shading of twist in chart.svg, by a few examples.
-  No test looks at a rendered picture, or at the fringes.
-- That chart.svg fits the paper, and has its full size on screen. test/print.py measures that in
-  Chromium, on upright Letter paper, for up to 1,000 cards. It's skipped if there's no Chromium.
-- That the command doesn't crash, and reports a file that it couldn't save.
-- What the folder holds after a kill, a power cut, a failing disk or two runs at once, on a
-  simulated machine.
+### Will it cope with my band?
+It's proved that:
+- The command never plans a band that's over either cap, and changes no file or folder if it's asked
+  for one. Once it has read a design, it goes on to plan any band that's within both.
+- The number that it works out as the largest `--repeat` fits both caps, and one more doesn't.
+
+It's only tested that:
+- The line that refuses a band for its size is right, and a band at both caps gets saved.
+  test/caps.sh saves one of 50 cards by 10,000 rows, and slow/caps.sh does that under a limit too
+  high to matter.
+- The command doesn't crash.
